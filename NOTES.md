@@ -1,0 +1,26 @@
+# Notes
+
+## Open questions
+SPEC.md leaves these open. Each has the answer that the program gives today.
+
+- **Is a season in the listeners' dates or in universal ones?** The listeners'. A broadcast belongs
+  to the date on which it starts for them, and is never cut at a season's edge, so a row's dates can
+  lie outside the season.
+- **Should a clock change in the middle of a broadcast stop the compilation?** It doesn't, since
+  neither the start nor the stop is in doubt. `from 01:00 to 04:00` follows the clock, with a warning
+  that it's shorter or longer that night. `at 01:00 for 3 hours` keeps its length.
+- **May two programs be on the air at once?** Yes. A service has several transmitters, and the source
+  doesn't say which one carries what.
+- **Do the transmitters take 24:00 as a stop?** It's assumed that they do. 23:59 would lose a minute.
+
+## Rules that must always hold
+1. The rows put a program on the air in exactly the minutes that its phrase describes.
+2. No minute of a program is in two rows.
+3. No row runs past midnight, and a broadcast that lands on another day in universal time is listed
+   under that day's date and weekday.
+4. Listeners hear a program start when their own clocks show its time, all season.
+5. A start or a stop that a clock change skips or repeats is never guessed at. Either the phrase says
+   how to treat it, or it's reported and there are no rows.
+6. Each row names the phrase that it came from.
+7. The list is short: a program's rows with the same hours are as few as they can be without their
+   date ranges overlapping.
