@@ -1,0 +1,58 @@
+// Days and minutes as plain numbers, counted from the start of 1970. The same numbers serve for
+// universal time and for what a listener's clock shows.
+import time
+
+pub const minutes_per_day = 1440
+
+// The calendar has the years 0000 to 9999, which are all that a date can be written with.
+const first_day = -719_528
+const last_day = 2_932_896
+
+pub type Day = Int where first_day <= it <= last_day
+
+// The end of the last day is included, since a broadcast may stop there.
+pub type Minute = Int where first_day * minutes_per_day <= it <= (last_day + 1) * minutes_per_day
+
+// Minutes since midnight, from 00:00 to 24:00.
+pub type TimeOfDay = Int where 0 <= it <= minutes_per_day
+
+pub fn midnight(day: Day) -> Minute { day * minutes_per_day }
+
+// Monday is 0.
+pub type Weekday = Int where 0 <= it < 7
+
+pub fn weekday(day: Day) -> Weekday {
+  claim result + 1 == time.Date.from_day_number(day).weekday()
+
+  (day + 3).floor_mod(7)
+}
+
+pub data Weekdays { included: [Bool; 7] = [false; 7] }
+
+pub fn Weekdays.of(days: [Weekday]) -> Weekdays {
+  var weekdays = Weekdays {}
+  for day in days { weekdays.add(day) }
+  weekdays
+}
+
+pub fn Weekdays.has(self, day: Weekday) -> Bool { @included[day] }
+
+pub fn Weekdays.add(edit self, day: Weekday) { @included[day] = true }
+
+// One place for each day from Monday to Sunday, as in "MTWTF..".
+pub fn Weekdays.letters(self) -> Text {
+  var letters = ""
+  for day in 0..7 {
+    letters.add(if @has(day) { "MTWTFSS"[day..day + 1] } else { "." })
+  }
+
+  letters
+}
+
+pub fn parse_date(text: Str) -> Day? { (try time.Date.parse(text)).day_number() }
+
+pub fn date_text(day: Day) -> Text { "{time.Date.from_day_number(day)}" }
+
+pub fn time_text(minutes: TimeOfDay) -> Text {
+  "{(minutes / 60).zero_pad(2)}:{(minutes % 60).zero_pad(2)}"
+}
