@@ -1,0 +1,49 @@
+// Stretches of time, and sets of minutes that are made of them.
+import ./calendar { Minute }
+
+// The minutes from `start` up to, but not including, `stop`.
+pub data Span { start: Minute, stop: Minute } where start < stop
+
+pub fn Span.has(self, minute: Int) -> Bool { @start <= minute < @stop }
+
+pub type MinuteSet { pub readonly spans: List<Span> }
+  // The spans are in order, and no two overlap or touch.
+  claim are_apart(@spans)
+
+pub spec fn are_apart(spans: [Span]) -> Bool {
+  every later in 0..spans.size {
+    every earlier in 0..later { spans[earlier].stop < spans[later].start }
+  }
+}
+
+pub spec fn is_in(spans: [Span], minute: Int) -> Bool {
+  any span in spans { span.has(minute) }
+}
+
+// The spans may come in any order, and may overlap.
+pub fn MinuteSet.of(spans: [Span]) -> MinuteSet {
+  claim every minute: Int { is_in(result.spans, minute) == is_in(spans, minute) }
+
+  in_order = spans.sorted_by(span => span.start)
+  var merged = List<Span>()
+  for at, span in in_order {
+    invariant are_apart(merged)
+    invariant every minute: Int { is_in(merged, minute) == is_in(in_order[..at], minute) }
+    invariant every kept in merged { at > 0 and kept.start <= in_order[at - 1].start }
+
+    if merged.last() is some(last) and span.start <= last.stop {
+      merged[merged.size - 1] = Span { start: last.start, stop: max(last.stop, span.stop) }
+    } else {
+      merged.push(span)
+    }
+  }
+
+  MinuteSet { spans: merged }
+}
+
+pub fn MinuteSet.has(self, minute: Int) -> Bool {
+  claim result == is_in(@spans, minute)
+
+  next = @spans.partition_point(span => span.stop <= minute)
+  next < @spans.size and @spans[next].has(minute)
+}
