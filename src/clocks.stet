@@ -74,6 +74,11 @@ pub fn Zone.to_universal(self, local: Int) -> Reading {
 
   claim if result is :doubtful(doubt) { doubt.by_old_clock != doubt.by_new_clock }
 
+  // The clocks never go back past a time that's certain.
+  claim if result is :certain(only) {
+    every minute: Int { (@clock_at(minute) < local) == (minute < only) }
+  }
+
   passed = @changes.partition_point(change => change.doubt_stop() <= local)
   if @changes.get(passed) is some(change) and change.doubt_start() <= local {
     return :doubtful(Doubt {

@@ -1,0 +1,127 @@
+// A program's hours in its listeners' time, and where they fall in universal time on one date.
+import ./calendar { Day, Minute, TimeOfDay, midnight, minutes_per_day }
+import ./clocks { DoubtKind, Zone }
+import ./spans { Span }
+
+pub type StartTime = Int where 0 <= it < minutes_per_day
+
+// In minutes.
+pub type Length = Int where 1 <= it <= calendar.total_minutes
+
+// A length is time that really passes, whatever the clocks do meanwhile.
+pub type Ending = after(Length) | at(TimeOfDay)
+
+// What to do about a start or a stop that a clock change skips or repeats.
+pub type Treatment = old_clock | new_clock | both_clocks | cancel
+
+pub data Slot {
+  zone: Frozen<Zone>,
+  start: StartTime,
+  ending: Ending,
+  if_skipped: Treatment? = none,
+  if_repeated: Treatment? = none,
+}
+
+pub type Edge = start | stop
+
+pub type Trouble = untreated(Edge, DoubtKind) | no_time_left | outside_calendar
+
+// There's one broadcast, unless a treatment cancels it or doubles it.
+pub fn Slot.broadcasts_on(self, day: Day) -> List<Span> {
+  spec start_time = day * minutes_per_day + @start
+  spec is_start_certain = @zone.to_universal(start_time) is :certain(_)
+
+  // Nothing is guessed.
+  claim if succeeds { @is_settled(start_time) }
+  claim if succeeds and @ending is :at(time) { @is_settled(@local_stop(day, time) - 1) }
+
+  // Listeners hear it start when their clocks show its time, unless they never show it.
+  claim if succeeds {
+    every span in result {
+      @zone.clock_at(span.start) == start_time
+        or every minute: Int { @zone.clock_at(minute) != start_time }
+    }
+  }
+
+  // A length is always kept, and a broadcast that isn't in doubt goes out once.
+  claim if succeeds and @ending is :after(length) {
+    (every span in result { span.stop - span.start == length })
+      and (not is_start_certain or result.size == 1)
+  }
+
+  // With a stop, it's on the air exactly while the listeners' clocks are within its hours.
+  claim if succeeds
+      and @ending is :at(time)
+      and is_start_certain
+      and @zone.to_universal(@local_stop(day, time) - 1) is :certain(_) {
+    result.size == 1 and every minute: Int {
+      result[0].has(minute) == (start_time <= @zone.clock_at(minute) < @local_stop(day, time))
+    }
+  }
+
+  starts = @readings(:start, @local_start(day))
+  stops = match @ending {
+    :after(length) => starts.map(start => start + length)
+    // The stop itself isn't on the air, so it's the minute before it that is looked up. A program
+    // that stops just as the clocks change isn't in doubt.
+    :at(time) => @readings(:stop, @local_stop(day, time) - 1).map(last => last + 1)
+  }
+
+  if starts.is_empty() or stops.is_empty() { return [] }
+  first = broadcast(starts[0], stops[0])
+  last = broadcast(starts[starts.size - 1], stops[stops.size - 1])
+  if first == last { [first] } else { [first, last] }
+}
+
+// Either the clocks show this time exactly once, or the source says how to treat it.
+spec fn Slot.is_settled(self, local: Int) -> Bool {
+  match @zone.to_universal(local) {
+    :certain(_) => true
+    :doubtful(doubt) => if doubt.kind is :skipped {
+      @if_skipped is not none
+    } else {
+      @if_repeated is not none
+    }
+  }
+}
+
+fn Slot.local_start(self, day: Day) -> Int { midnight(day) + @start }
+
+// A stop that isn't later than the start is on the next day.
+fn Slot.local_stop(self, day: Day, time: TimeOfDay) -> Int {
+  claim 0 < result - @local_start(day) <= minutes_per_day
+  claim (result - time).floor_mod(minutes_per_day) == 0
+
+  midnight(day) + time + if time > @start { 0 } else { minutes_per_day }
+}
+
+// The minutes of universal time that a local time is taken to mean.
+fn Slot.readings(self, edge: Edge, local: Int) -> List<Int> {
+  match @zone.to_universal(local) {
+    :certain(minute) => [minute]
+    :doubtful(doubt) => {
+      treatment = @treatment(doubt.kind) else fail Trouble.untreated(edge, doubt.kind)
+      match treatment {
+        :old_clock => [doubt.by_old_clock]
+        :new_clock => [doubt.by_new_clock]
+        :both_clocks => [doubt.by_old_clock, doubt.by_new_clock]
+        :cancel => []
+      }
+    }
+  }
+}
+
+fn Slot.treatment(self, kind: DoubtKind) -> Treatment? {
+  match kind {
+    :skipped => @if_skipped
+    :repeated => @if_repeated
+  }
+}
+
+fn broadcast(start: Int, stop: Int) -> Span {
+  if stop <= start { fail Trouble.no_time_left }
+  Span {
+    start: Minute.of(start) else fail Trouble.outside_calendar,
+    stop: Minute.of(stop) else fail Trouble.outside_calendar,
+  }
+}
