@@ -1,0 +1,140 @@
+// Cuts a source file into statements, and lets a parser step through each one's words.
+import scan
+import unicode
+
+pub data Place { file: Text, line: Int }
+
+// Something to tell the scheduler about a line of the source.
+pub data Report { place: Place, message: Text }
+
+pub fn Report.text(self) -> Text { "{@place.file}:{@place.line}: {@message}" }
+
+// A word in quotes is always a name, and never a keyword or a value.
+data Word { text: Text, line: Int, is_quoted: Bool = false }
+
+pub type Statement { file: Text, words: List<Word>, next: Size = 0 }
+  where not words.is_empty() and next <= words.size
+
+// A statement starts at the left margin, and takes in the indented lines that follow it.
+pub fn split(file: Str, text: Str) -> List<Statement> {
+  var statements = List<Statement>()
+  for index, line in text.trim_prefix("\u{feff}").lines() {
+    place = Place { file, line: index + 1 }
+    words = words_of(line, place)
+    if words.is_empty() { continue }
+
+    if not is_indented(line) {
+      statements.push(Statement { file, words })
+    } else if statements.is_empty() {
+      fail Report {
+        place,
+        message: "this line is indented, but there's no line above for it to continue",
+      }
+    } else {
+      statements[statements.size - 1].words.append(words)
+    }
+  }
+
+  statements
+}
+
+fn is_indented(line: Str) -> Bool { scan.new(line).peek() is some(first) and first.is_space() }
+
+fn words_of(line: Str, place: Place) -> List<Word> {
+  var scanner = scan.new(line), words = List<Word>()
+  loop {
+    _ = scanner.eat_chars_while(char => char.is_space())
+    if scanner.is_at_end() or scanner.eat("#") { return words }
+
+    is_quoted = scanner.eat("\"")
+    text = if is_quoted { scanner.eat_until('"') } else { eat_bare_word(edit scanner) }
+    if is_quoted and not scanner.eat("\"") {
+      fail Report { place, message: "a quote isn't closed" }
+    }
+
+    if text.char_list().any(char => char.is_unsafe_to_print()) {
+      fail Report { place, message: "this line has a control character" }
+    }
+
+    words.push(Word { text, line: place.line, is_quoted })
+  }
+}
+
+// A comma is a word of its own, and so is a colon unless it's between digits, as in 19:30.
+fn eat_bare_word(edit scanner: scan.Scanner) -> Str {
+  start = scanner.offset()
+  if scanner.eat(",") or scanner.eat(":") { return scanner.text_since(start) }
+
+  loop {
+    part =
+      scanner.eat_chars_while(char => not char.is_space() and char is not ',' | ':' | '"' | '#')
+    is_between_digits =
+      part.bytes.last() is some('0'..='9') and scanner.rest.get(1) is some('0'..='9')
+    if not (is_between_digits and scanner.eat(":")) { return scanner.text_since(start) }
+  }
+}
+
+pub fn Statement.place(self) -> Place { Place { file: @file, line: @words[0].line } }
+
+pub fn Statement.is_at_end(self) -> Bool { @next == @words.size }
+
+// The next word in lower case, unless it's in quotes.
+pub fn Statement.peek(self) -> Text? {
+  word = try @words.get(@next)
+  if word.is_quoted { none } else { word.text.lower_ascii() }
+}
+
+// Steps over the next word if `parse` makes something of it.
+pub fn Statement.eat_parsed<T: Owned>(edit self, parse: fn(Str) -> T?) -> T? {
+  word = try @peek()
+  value = try parse(word)
+  @next += 1
+  value
+}
+
+// Steps over all of these keywords, or else none of them.
+pub fn Statement.eat(edit self, keywords: Str) -> Bool {
+  start = @next
+  for keyword in keywords.words() {
+    if @peek() != keyword {
+      @next = start
+      return false
+    }
+
+    @next += 1
+  }
+
+  true
+}
+
+pub fn Statement.need(edit self, keywords: Str) {
+  if not @eat(keywords) { fail @expected("'{keywords}'") }
+}
+
+pub fn Statement.need_end(self) {
+  if not @is_at_end() { fail @expected("nothing more") }
+}
+
+pub fn Statement.name(edit self, what: Str) -> Text {
+  word = @words.get(@next) else fail @expected(what)
+  if @peek() is some("," | ":") or unicode.trim(word.text).is_empty() { fail @expected(what) }
+  @next += 1
+  word.text
+}
+
+// Reports that the next word isn't what it should be.
+pub fn Statement.expected(self, what: Str) -> Report {
+  word = @words.get(@next) else return @refusal("expected {what}, but the statement ends")
+  found = if word.is_quoted { "\"{word.text}\"" } else { "'{word.text}'" }
+  Report {
+    place: Place { file: @file, line: word.line },
+    message: "expected {what}, but found {found}",
+  }
+}
+
+// Reports a fault in what has just been read.
+pub fn Statement.refusal(self, message: Str) -> Report {
+  require @next > 0
+
+  Report { place: Place { file: @file, line: @words[@next - 1].line }, message }
+}
