@@ -96,7 +96,7 @@ pub fn Statement.eat_parsed<T: Owned>(edit self, parse: fn(Str) -> T?) -> T? {
 pub fn Statement.eat(edit self, keywords: Str) -> Bool {
   start = @next
   for keyword in keywords.words() {
-    if @peek() != keyword {
+    if @peek() != keyword.lower_ascii() {
       @next = start
       return false
     }

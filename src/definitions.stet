@@ -1,0 +1,85 @@
+// Reads the statements that programs refer to: the season, the zones and the lists of dates.
+import ./clocks { Zone }
+import ./phrases { DateRange }
+import ./statements { Statement }
+import ./values
+
+pub type Definitions {
+  pub readonly season: DateRange? = none,
+  pub readonly zones: Map<Text, Frozen<Zone>> = Map(),
+  pub readonly date_lists: Map<Text, List<DateRange>> = Map(),
+}
+
+pub fn Definitions.new() -> Definitions { Definitions {} }
+
+pub fn Definitions.add(edit self, edit statement: Statement) {
+  if statement.eat("season") {
+    @add_season(edit statement)
+  } else if statement.eat("zone") {
+    @add_zone(edit statement)
+  } else if statement.eat("dates") {
+    @add_dates(edit statement)
+  } else {
+    fail statement.expected("'season', 'zone', 'dates', 'program' or an indented line")
+  }
+}
+
+// season: 2027-03-28 to 2027-10-30
+fn Definitions.add_season(edit self, edit statement: Statement) {
+  if @season is not none { fail statement.refusal("there's already a season") }
+  statement.need(":")
+  first = values.date(edit statement)
+  @season = values.range_from(edit statement, first)
+  statement.need_end()
+}
+
+// zone Berlin: +01:00
+//   +02:00 from 2027-03-28 01:00 UTC
+fn Definitions.add_zone(edit self, edit statement: Statement) {
+  name = statement.name("a name for the zone")
+  if @zones.has(name) {
+    fail statement.refusal("there's already a zone named '{name}'")
+  }
+
+  statement.need(":")
+
+  var zone = Zone(values.offset(edit statement))
+  while not statement.is_at_end() {
+    _ = values.eat_separator(edit statement)
+    add_change(edit zone, edit statement)
+  }
+
+  @zones[name] = Frozen.of(zone)
+}
+
+fn add_change(edit zone: Zone, edit statement: Statement) {
+  offset = values.offset(edit statement)
+  statement.need("from")
+  at = values.universal_minute(edit statement)
+
+  zone.add_change(at, offset) catch fault {
+    fail statement.refusal(match fault {
+      :out_of_order => "this change isn't later than the one before it"
+      :too_close => "this change is so soon after the one before it that their local times overlap"
+    })
+  }
+}
+
+// dates holidays: 2027-05-01, 2027-12-24 to 2027-12-26
+fn Definitions.add_dates(edit self, edit statement: Statement) {
+  name = statement.name("a name for the dates")
+  if @date_lists.has(name) {
+    fail statement.refusal("there are already dates named '{name}'")
+  }
+
+  statement.need(":")
+
+  var ranges = List<DateRange>()
+  while not statement.is_at_end() {
+    first = values.date(edit statement)
+    ranges.push(values.range_from(edit statement, first))
+    _ = values.eat_separator(edit statement)
+  }
+
+  @date_lists[name] = ranges
+}
