@@ -92,18 +92,21 @@ pub fn Statement.eat_parsed<T: Owned>(edit self, parse: fn(Str) -> T?) -> T? {
   value
 }
 
-// Steps over all of these keywords, or else none of them.
-pub fn Statement.eat(edit self, keywords: Str) -> Bool {
-  start = @next
+pub fn Statement.is_next(self, keywords: Str) -> Bool {
+  var at = @next
   for keyword in keywords.words() {
-    if @peek() != keyword.lower_ascii() {
-      @next = start
-      return false
-    }
-
-    @next += 1
+    word = @words.get(at) else return false
+    if word.is_quoted or not word.text.equals_no_case_ascii(keyword) { return false }
+    at += 1
   }
 
+  true
+}
+
+// Steps over all of these keywords, or else none of them.
+pub fn Statement.eat(edit self, keywords: Str) -> Bool {
+  if not @is_next(keywords) { return false }
+  @next += keywords.words().count()
   true
 }
 

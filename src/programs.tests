@@ -1,0 +1,65 @@
+import ./helpers { date }
+import ./statements
+
+fn phrase_of(text: Str) -> Phrase {
+  var definitions = Definitions()
+  var all = statements.split("in", "zone Here: +01:00\ndates off: 2027-05-01, 2027-05-03\nx {text}")
+  definitions.add(edit all[0])
+  definitions.add(edit all[1])
+  name = all[2].name("a name")
+  read_phrase(edit all[2], name, definitions)
+}
+
+fn message_of(text: Str) -> Text {
+  _ = phrase_of(text) catch report { return report.message }
+  "accepted"
+}
+
+fn days_of_may(dates: MinuteSet) -> List<Int> {
+  List.filled_by(31, index => index + 1).filter(day => dates.has((date("2027-04-30") + day) * 1440))
+}
+
+const daily = "daily at noon for an hour in Here"
+
+test "hours with a length, and with a stop" {
+  news = phrase_of("weekdays at seven in the evening for 30 minutes in Here")
+  expect (news.weekdays.letters(), news.slot.start, news.slot.ending)
+    == ("MTWTF..", 1140, :after(30))
+
+  late = phrase_of("Sundays from 11 pm to midnight in Here").slot
+  expect (late.start, late.ending) == (1380, :at(1440))
+  expect late.if_skipped is none and late.if_repeated is none
+}
+
+test "clauses may come in any order" {
+  phrase = phrase_of("""
+    {daily}, if repeated use both clocks,
+      except on off, 2027-05-10 to 2027-05-11 and 2027-05-20, and if skipped, cancel
+      only on off
+    """)
+  expect days_of_may(phrase.except_on) == [1, 3, 10, 11, 20]
+  expect phrase.only_on is some(dates) and days_of_may(dates) == [1, 3]
+  expect phrase.slot.if_skipped == :cancel and phrase.slot.if_repeated == :both_clocks
+}
+
+test "names have to be defined" {
+  expect message_of("daily at noon for an hour in here") == "there's no zone named 'here'"
+  expect message_of("{daily} except on 2027-02-30")
+    == "'2027-02-30' is neither a date nor the name of some dates"
+}
+
+test "hours that could mean two things are refused" {
+  expect message_of("Mondays at midnight for an hour in Here").starts_with("a start at midnight")
+  expect message_of("daily from noon to 12:00 in Here").starts_with("it stops when it starts")
+}
+
+test "bad clauses" {
+  expect message_of("{daily} if skipped cancel if skipped cancel")
+    == "the phrase already says 'if skipped'"
+  expect message_of("{daily} if skipped use both clocks")
+    == "expected 'use the old clock', 'use the new clock' or 'cancel', but found 'use'"
+  expect message_of("{daily} except on off,")
+    == "expected a date or the name of some dates, but the statement ends"
+  expect message_of("{daily} unless")
+    == "expected 'except on', 'only on', 'if skipped' or 'if repeated', but found 'unless'"
+}
