@@ -1,0 +1,60 @@
+const clocks = SourceFile {
+  name: "clocks",
+  text: """
+    zone Berlin: +01:00, +02:00 from 2027-03-28 01:00 UTC, +01:00 from 2027-10-31 01:00 UTC
+    season: 2027-01-01 to 2027-12-31
+    """,
+}
+
+fn errors_of(text: Str, others: [SourceFile] = [clocks]) -> List<Text> {
+  _ = compile([SourceFile { name: "in", text }] + others) catch errors {
+    return errors.reports.map(report => report.text())
+  }
+
+  []
+}
+
+test "rows follow the order of the programs, which may use what a later file defines" {
+  text = "program b: daily at 20:00 for an hour in Berlin\nprogram a: daily at 20:00 for an hour in Berlin"
+  rows = compile([SourceFile { name: "in", text }, clocks])
+  expect rows.map(row => row.phrase) == ["b", "b", "b", "a", "a", "a"]
+}
+
+test "every time in doubt is reported, with what to add" {
+  expect errors_of("""
+    program a: daily at 02:30 for an hour in Berlin, if repeated cancel
+    program b: daily from 23:00 to 02:30 in Berlin, if skipped cancel
+    program c: Sundays from 02:30 to 03:15 in Berlin, if skipped use the old clock, if repeated cancel
+    """)
+    == [
+      "in:1: 'a' of 2027-03-28 starts at a local time that's skipped by a clock change; "
+        + "add 'if skipped' with 'use the old clock', 'use the new clock' or 'cancel'",
+      "in:2: 'b' of 2027-10-30 stops at a local time that's repeated by a clock change; "
+        + "add 'if repeated' with 'use the old clock', 'use the new clock', "
+        + "'use both clocks' or 'cancel'",
+      "in:3: 'c' of 2027-03-28 has no time left on the air, by the clock that its phrase says to use",
+    ]
+}
+
+test "each bad program is reported, and two can't share a name" {
+  expect errors_of("program a: daily\nprogram \"a\": daily at noon for an hour in Berlin") == [
+    "in:1: expected 'at' or 'from', but the statement ends",
+    "in:2: there's already a program named 'a'",
+  ]
+}
+
+test "a bad zone isn't also reported as missing" {
+  expect errors_of("zone A +01:00\nprogram a: daily at noon for an hour in A")
+    == ["in:1: expected ':', but found '+01:00'"]
+}
+
+test "a clause that isn't indented is an error, and isn't lost" {
+  expect errors_of("program a: daily at noon for an hour in Berlin\nexcept on 2027-05-01") == [
+    "in:2: expected 'season', 'zone', 'dates', 'program' or an indented line, but found 'except'",
+  ]
+}
+
+test "a source needs a season" {
+  expect errors_of("", others: [])
+    == ["in:1: there's no season; add a line such as 'season: 2027-03-28 to 2027-10-30'"]
+}
