@@ -9,20 +9,25 @@ import ./statements { Place, Report, Statement }
 
 pub data SourceFile { name: Text, text: Text }
 
+pub data Schedule { rows: List<Row>, warnings: List<Report> }
+
 pub data Errors { reports: List<Report> }
 
 data Program { place: Place, phrase: Phrase }
 
 // The files count as one source, whose statements may come in any order. Each stage reports all of
 // its errors, and the next doesn't run after any, since it would only report their consequences.
-pub fn compile(files: [SourceFile]) -> List<Row> {
+pub fn compile(files: [SourceFile]) -> Schedule {
   require not files.is_empty()
 
   all = split_files(files)
   definitions = read_definitions(all.filter(statement => not statement.is_next("program")))
   season = definitions.season else fail Errors { reports: [missing_season(files[0])] }
   programs_read = read_programs(all.filter(statement => statement.is_next("program")), definitions)
-  lower_programs(programs_read, season)
+  Schedule {
+    rows: lower_programs(programs_read, season),
+    warnings: programs_read.flat_map(program => program.warnings(season)),
+  }
 }
 
 fn fail_if_any(take reports: List<Report>) {
@@ -100,6 +105,21 @@ fn lower_programs(all: [Program], season: DateRange) -> List<Row> {
 
   fail_if_any(errors)
   rows
+}
+
+fn Program.warnings(self, season: DateRange) -> List<Report> {
+  var warnings = List<Report>()
+  for day in season.first..=season.last {
+    if not @phrase.is_due_on(day) { continue }
+    gained = @phrase.slot.minutes_gained_on(day)
+    if gained == 0 { continue }
+
+    amount = gained.abs().with_noun("minute", "minutes")
+    direction = if gained > 0 { "longer" } else { "shorter" }
+    warnings.push(@report_on(day, "is {amount} {direction}, because the clocks change during it"))
+  }
+
+  warnings
 }
 
 fn Program.report_on(self, day: Day, what: Str) -> Report {

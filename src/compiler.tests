@@ -16,7 +16,7 @@ fn errors_of(text: Str, others: [SourceFile] = [clocks]) -> List<Text> {
 
 test "rows follow the order of the programs, which may use what a later file defines" {
   text = "program b: daily at 20:00 for an hour in Berlin\nprogram a: daily at 20:00 for an hour in Berlin"
-  rows = compile([SourceFile { name: "in", text }, clocks])
+  rows = compile([SourceFile { name: "in", text }, clocks]).rows
   expect rows.map(row => row.phrase) == ["b", "b", "b", "a", "a", "a"]
 }
 
@@ -57,4 +57,17 @@ test "a clause that isn't indented is an error, and isn't lost" {
 test "a source needs a season" {
   expect errors_of("", others: [])
     == ["in:1: there's no season; add a line such as 'season: 2027-03-28 to 2027-10-30'"]
+}
+
+test "a broadcast that a clock change stretches or shrinks gets a warning" {
+  text = """
+    program a: daily from 23:00 to 04:00 in Berlin
+    program fixed: daily at 23:00 for 5 hours in Berlin
+    program off: weekdays from 23:00 to 04:00 in Berlin
+    """
+  schedule = compile([SourceFile { name: "in", text }, clocks])
+  expect schedule.warnings.map(report => report.text()) == [
+    "in:1: 'a' of 2027-03-27 is 60 minutes shorter, because the clocks change during it",
+    "in:1: 'a' of 2027-10-30 is 60 minutes longer, because the clocks change during it",
+  ]
 }

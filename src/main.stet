@@ -22,12 +22,14 @@ fn main() -> u8 {
 
   options = cli.read<Options>("airtime") catch e { return cli.report(e) }
   files = options.files.map(read_source) catch e { return io.report(2, "airtime: {e}") }
-  rows = compiler.compile(files) catch errors {
+  schedule = compiler.compile(files) catch errors {
     for report in errors.reports { io.print_error(report.text()) }
     return 1
   }
 
-  io.write_stdout(output.as_table(rows)) catch e {
+  for report in schedule.warnings { io.print_error("warning: {report.text()}") }
+
+  io.write_stdout(output.as_table(schedule.rows)) catch e {
     return io.report(3, "airtime: the output is incomplete: {e}")
   }
 

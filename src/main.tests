@@ -43,6 +43,18 @@ test "one time in doubt means no rows at all" with scenarios {
   })
 }
 
+test "a warning doesn't hold back the rows" with scenarios {
+  with_tool(() => {
+    write_file("night", "season: 2027-03-28\nprogram Night: daily from 01:00 to 04:00 in Berlin")
+    expect run_command("clocks night") == CommandResult {
+      stdout: "first       last        days     start  stop   program\n"
+        + "2027-03-28  2027-03-28  ......S  00:00  02:00  Night\n",
+      stderr: "warning: night:2: 'Night' of 2027-03-28 is 60 minutes shorter, "
+        + "because the clocks change during it\n",
+    }
+  })
+}
+
 test "files that can't be read, and a bad command line" with scenarios {
   with_tool(() => {
     expect run_command("clocks x")

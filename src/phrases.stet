@@ -23,7 +23,7 @@ pub data Phrase {
   except_on: MinuteSet,
 }
 
-fn Phrase.is_due_on(self, day: Day) -> Bool {
+pub fn Phrase.is_due_on(self, day: Day) -> Bool {
   @weekdays.has(weekday(day))
     and not @except_on.has(midnight(day))
     and if @only_on is some(dates) { dates.has(midnight(day)) } else { true }

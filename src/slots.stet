@@ -73,6 +73,17 @@ pub fn Slot.broadcasts_on(self, day: Day) -> List<Span> {
   if first == last { [first] } else { [first, last] }
 }
 
+// How many minutes longer a broadcast is because the clocks change in the middle of it. It's
+// negative if they go forward. A start or a stop that's in doubt is its treatment's business.
+pub fn Slot.minutes_gained_on(self, day: Day) -> Int {
+  :at(time) = @ending else return 0
+  local_first = @local_start(day)
+  local_last = @local_stop(day, time) - 1
+  :certain(first) = @zone.to_universal(local_first) else return 0
+  :certain(last) = @zone.to_universal(local_last) else return 0
+  (last - first) - (local_last - local_first)
+}
+
 // Either the clocks show this time exactly once, or the source says how to treat it.
 spec fn Slot.is_settled(self, local: Int) -> Bool {
   match @zone.to_universal(local) {
