@@ -1,0 +1,32 @@
+#!/bin/sh
+# Runs the longest season that can be written, and a source with very many programs.
+set -eu
+
+expect_rows() {
+  rows=$(($(wc -l < out) - 1))
+  [ "$rows" = "$1" ] || { echo "expected $1 rows, but got $rows"; exit 1; }
+}
+
+awk 'BEGIN {
+  print "season: 0000-01-01 to 9999-12-31"
+  print "zone Here: +00:00"
+  for (year = 0; year < 10000; year++)
+    printf "  +01:00 from %04d-03-28 01:00 UTC, +00:00 from %04d-10-28 01:00 UTC\n", year, year
+  print "dates holidays:"
+  for (year = 0; year < 10000; year++) printf "  %04d-07-01\n", year
+  print "program News: daily at noon for an hour in Here, except on holidays"
+  print "program Relay: daily from 00:00 to 24:00 in Here"
+}' > long
+"$PROGRAM" long > out 2> warnings
+
+# News has 10,001 winters and two halves of each summer. Relay never goes off the air.
+expect_rows 30002
+grep -qx '0000-01-01  9999-12-31  MTWTFSS  00:00  24:00  Relay' out
+
+awk 'BEGIN {
+  print "season: 2027-01-01 to 2027-12-31"
+  print "zone Here: +01:00, +02:00 from 2027-03-28 01:00 UTC, +01:00 from 2027-10-31 01:00 UTC"
+  for (n = 0; n < 50000; n++) printf "program p%d: weekdays at 7 pm for an hour in Here\n", n
+}' > wide
+"$PROGRAM" wide > out
+expect_rows 150000
