@@ -59,24 +59,33 @@ fn read_hours(edit statement: Statement) -> (StartTime, Ending) {
   if statement.eat("at") {
     start = read_start(edit statement)
     statement.need("for")
-    return (start, :after(values.length(edit statement)))
+    return (start.time, :after(values.length(edit statement)))
   }
 
   if not statement.eat("from") { fail statement.expected("'at' or 'from'") }
   start = read_start(edit statement)
   statement.need("to")
   stop = values.time_of_day(edit statement)
-  if stop == start {
+  if values.is_unclear_pair(start, stop) {
+    fail statement.refusal("say am or pm for both times, or write both on the 24-hour clock")
+  }
+
+  if stop.time == start.time {
     fail statement.refusal("it stops when it starts; for a whole day, write 'from 00:00 to 24:00'")
   }
 
-  (start, :at(stop))
+  (start.time, :at(stop.time))
 }
 
-fn read_start(edit statement: Statement) -> StartTime {
-  StartTime.of(values.time_of_day(edit statement)) else fail statement.refusal(
-    "a start at midnight could be on either day; write 00:00, with the day that it begins"
-  )
+fn read_start(edit statement: Statement) -> values.WrittenTime {
+  start = values.time_of_day(edit statement)
+  if start.time == calendar.minutes_per_day {
+    fail statement.refusal(
+      "a start at midnight could be on either day; write 00:00, with the day that it begins"
+    )
+  }
+
+  start
 }
 
 // Reads dates, ranges and the names of lists, as far as the next clause.

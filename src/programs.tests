@@ -53,6 +53,13 @@ test "hours that could mean two things are refused" {
   expect message_of("daily from noon to 12:00 in Here").starts_with("it stops when it starts")
 }
 
+test "a time with am or pm can't be paired with one that might lack it" {
+  unclear = each("10:00 to 11:00 pm", "ten in the evening to 11:30")
+  expect message_of("daily from {unclear} in Here").starts_with("say am or pm for both")
+  clear = each("10:00 to 11:00", "10 pm to 23:00", "10:00 to noon", "10am to 11pm")
+  expect message_of("daily from {clear} in Here") == "accepted"
+}
+
 test "bad clauses" {
   expect message_of("{daily} if skipped cancel if skipped cancel")
     == "the phrase already says 'if skipped'"

@@ -79,24 +79,42 @@ table PartOfDay | words: Str         | first_hour: Int | last_hour: Int {
   evening       | "in the evening"   | 16              | 23
 }
 
+// A time such as 10:00 is `unmarked`. It's read on the 24-hour clock, but would fit the other too.
+type Notation = twelve_hour | unmarked | unmistakable
+
+pub type WrittenTime { pub readonly time: TimeOfDay, notation: Notation }
+
+// "From 10:00 to 11:00 pm" may be meant to last one hour, or thirteen.
+pub fn is_unclear_pair(start: WrittenTime, stop: WrittenTime) -> Bool {
+  (start.notation, stop.notation) is (:twelve_hour, :unmarked) | (:unmarked, :twelve_hour)
+}
+
 // "midnight" is the end of a day, like 24:00.
-pub fn time_of_day(edit statement: Statement) -> TimeOfDay {
-  if statement.eat("noon") { return noon }
-  if statement.eat("midnight") { return minutes_per_day }
-
-  not_a_time = statement.expected("a time such as 07:30, 7:30 am or seven in the evening")
-  (as_12_hour, as_24_hour) = statement.eat_parsed(
-    word => some((parse_12_hour(word), parse_24_hour(word)))
-  ) else fail not_a_time
-
-  for part in PartOfDay.all {
-    if not statement.eat(part.words) { continue }
-    time = (as_12_hour else fail not_a_time) + if part.first_hour < 12 { 0 } else { noon }
-    if part.first_hour <= time / 60 <= part.last_hour { return time }
-    fail statement.refusal("that hour isn't {part.words}")
+pub fn time_of_day(edit statement: Statement) -> WrittenTime {
+  if statement.eat("noon") { return WrittenTime { time: noon, notation: :unmistakable } }
+  if statement.eat("midnight") {
+    return WrittenTime { time: minutes_per_day, notation: :unmistakable }
   }
 
-  as_24_hour else fail not_a_time
+  not_a_time = statement.expected("a time such as 07:30, 7:30 am or seven in the evening")
+  word = statement.eat_parsed(text => some("{text}")) else fail not_a_time
+
+  for part in PartOfDay.all {
+    // Its words may be joined to the number, as in 7pm.
+    if not (word.ends_with(part.words) or statement.eat(part.words)) { continue }
+    past_twelve = parse_12_hour(word.trim_suffix(part.words)) else fail not_a_time
+    time = if part.first_hour < 12 { past_twelve } else { noon + past_twelve }
+    if time / 60 < part.first_hour or time / 60 > part.last_hour {
+      fail statement.refusal("that hour isn't {part.words}")
+    }
+
+    return WrittenTime { time, notation: :twelve_hour }
+  }
+
+  WrittenTime {
+    time: parse_24_hour(word) else fail not_a_time,
+    notation: if parse_12_hour(word) is none { :unmistakable } else { :unmarked },
+  }
 }
 
 // Reads "30 minutes", "an hour" or "2 hours 15 minutes".

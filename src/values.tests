@@ -13,7 +13,7 @@ fn read(text: Str, reader: fn(edit Statement) -> Text fails statements.Report) -
 }
 
 fn read_time(text: Str) -> Text {
-  read(text, (edit words) => calendar.time_text(time_of_day(edit words)))
+  read(text, (edit words) => calendar.time_text(time_of_day(edit words).time))
 }
 
 fn read_length(text: Str) -> Text { read(text, (edit words) => "{length(edit words)}") }
@@ -34,6 +34,7 @@ test "times in words" {
   expect read_time("07:15 in the evening") == "19:15"
   expect read_time("seven in the morning") == "07:00"
   expect read_time("12:30 in the afternoon") == "12:30"
+  expect read_time("7:05pm") == "19:05"
   expect read_time("noon") == "12:00"
   expect read_time(each("midnight", "24:00")) == "24:00"
 }
