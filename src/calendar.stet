@@ -5,8 +5,8 @@ import time
 pub const minutes_per_day = 1440
 
 // The calendar has the years 0000 to 9999, which are all that a date can be written with.
-const first_day = -719_528
-const last_day = 2_932_896
+pub const first_day = -719_528
+pub const last_day = 2_932_896
 pub const total_minutes = (last_day + 1 - first_day) * minutes_per_day
 
 pub type Day = Int where first_day <= it <= last_day

@@ -4,7 +4,7 @@ import ./definitions { Definitions }
 import ./phrases { DateRange, Phrase }
 import ./programs
 import ./rows { Row }
-import ./slots { Trouble }
+import ./slots { Edge, Trouble }
 import ./statements { Place, Report, Statement }
 
 pub data SourceFile { name: Text, text: Text }
@@ -128,9 +128,15 @@ fn Program.report_on(self, day: Day, what: Str) -> Report {
 
 fn explanation(trouble: Trouble) -> Text {
   match trouble {
-    :untreated(edge, kind) => "{edge.name}s at a local time that's {kind.name} by a clock change; "
-      + "add 'if {kind.name}' with {programs.treatment_choices(kind)}"
+    :untreated(edge, kind) =>
+      "{edge_wording(edge)} at a local time that's {kind.name} by a clock change; "
+        + "add 'if {kind.name}' with {programs.treatment_choices(kind)}"
     :no_time_left => "has no time left on the air, by the clock that its phrase says to use"
     :outside_calendar => "falls outside the years 0000 to 9999"
   }
+}
+
+table edge_wording(edge: Edge) -> Str {
+  :start => "starts"
+  :stop  => "has its last minute"
 }

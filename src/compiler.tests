@@ -29,8 +29,8 @@ test "every time in doubt is reported, with what to add" {
     == [
       "in:1: 'a' of 2027-03-28 starts at a local time that's skipped by a clock change; "
         + "add 'if skipped' with 'use the old clock', 'use the new clock' or 'cancel'",
-      "in:2: 'b' of 2027-10-30 stops at a local time that's repeated by a clock change; "
-        + "add 'if repeated' with 'use the old clock', 'use the new clock', "
+      "in:2: 'b' of 2027-10-30 has its last minute at a local time that's repeated by a clock "
+        + "change; add 'if repeated' with 'use the old clock', 'use the new clock', "
         + "'use both clocks' or 'cancel'",
       "in:3: 'c' of 2027-03-28 has no time left on the air, by the clock that its phrase says to use",
     ]

@@ -17,8 +17,8 @@ fn read_source(file: cli.File) -> SourceFile {
 
 fn main() -> u8 {
   // A source with an error gives no rows at all, so a partial schedule never reaches a transmitter.
-  claim before io.write_stdout(_) { compiler.compile returned _ }
-  claim never uses Stdout except [io.write_stdout, cli.read, cli.report]
+  claim before io.with_stdout(_) { compiler.compile returned _ }
+  claim never uses Stdout except [io.with_stdout, cli.read, cli.report]
 
   options = cli.read<Options>("airtime") catch e { return cli.report(e) }
   files = options.files.map(read_source) catch e { return io.report(2, "airtime: {e}") }
@@ -29,7 +29,7 @@ fn main() -> u8 {
 
   for report in schedule.warnings { io.print_error("warning: {report.text()}") }
 
-  io.write_stdout(output.as_table(schedule.rows)) catch e {
+  io.with_stdout(add => add(output.as_table(schedule.rows))) catch e {
     return io.report(3, "airtime: the output is incomplete: {e}")
   }
 

@@ -65,10 +65,10 @@ test "files that can't be read, and a bad command line" with scenarios {
   })
 }
 
-test "output that's lost is an error" with scenarios {
+test "a reader that goes away ends the tool quietly" with scenarios {
   with_tool(() => {
     process = start_command("clocks summer")
     process.close_output()
-    expect process.wait_for_exit(1m) == 3
+    expect process.wait_for_exit(1m) == 141
   })
 }

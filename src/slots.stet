@@ -30,6 +30,13 @@ pub type Trouble = untreated(Edge, DoubtKind) | no_time_left | outside_calendar
 pub fn Slot.broadcasts_on(self, day: Day) -> List<Span> {
   spec start_time = day * minutes_per_day + @start
   spec is_start_certain = @zone.to_universal(start_time) is :certain(_)
+  spec is_stop_certain = match @ending {
+    :after(_) => true
+    :at(time) => @zone.to_universal(@local_stop(day, time) - 1) is :certain(_)
+  }
+
+  // Nothing is refused without cause.
+  claim if is_start_certain and is_stop_certain and @is_well_inside_calendar(day) { succeeds }
 
   // Nothing is guessed.
   claim if succeeds { @is_settled(start_time) }
@@ -50,10 +57,7 @@ pub fn Slot.broadcasts_on(self, day: Day) -> List<Span> {
   }
 
   // With a stop, it's on the air exactly while the listeners' clocks are within its hours.
-  claim if succeeds
-      and @ending is :at(time)
-      and is_start_certain
-      and @zone.to_universal(@local_stop(day, time) - 1) is :certain(_) {
+  claim if succeeds and @ending is :at(time) and is_start_certain and is_stop_certain {
     result.size == 1 and every minute: Int {
       result[0].has(minute) == (start_time <= @zone.clock_at(minute) < @local_stop(day, time))
     }
@@ -82,6 +86,12 @@ pub fn Slot.minutes_gained_on(self, day: Day) -> Int {
   :certain(first) = @zone.to_universal(local_first) else return 0
   :certain(last) = @zone.to_universal(local_last) else return 0
   (last - first) - (local_last - local_first)
+}
+
+// It leaves a day on each side for the zone's offset.
+spec fn Slot.is_well_inside_calendar(self, day: Day) -> Bool {
+  longest = if @ending is :after(length) { length } else { minutes_per_day }
+  calendar.first_day < day and @local_start(day) + longest <= midnight(calendar.last_day)
 }
 
 // Either the clocks show this time exactly once, or the source says how to treat it.

@@ -36,6 +36,11 @@ expect_exit 1 "$PROGRAM" in early
 expect_text err "early:1: 'Early' of 2027-03-14 starts at a local time that's skipped"
 test ! -s out
 
+if [ -e /dev/full ]; then
+  expect_exit 3 sh -c '"$PROGRAM" in > /dev/full'
+  expect_text err 'the output is incomplete'
+fi
+
 expect_exit 2 "$PROGRAM" missing
 expect_text err 'no such file or folder'
 
