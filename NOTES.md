@@ -24,3 +24,21 @@ SPEC.md leaves these open. Each has the answer that the program gives today.
 6. Each row names the phrase that it came from.
 7. The list is short: a program's rows with the same hours are as few as they can be without their
    date ranges overlapping.
+
+## Other rules
+- Broadcasts of one program that touch or overlap become one stretch on the air.
+- Rows follow the order of the programs in the source, and then of their first minutes.
+- A row's first and last dates are days on which it's on the air.
+- No two programs may have the same name, and nor may two zones or two lists of dates.
+- A program that's never due in the season has no rows, and isn't an error.
+- `except on` wins over `only on`, and `only on` never adds a day that the weekdays or the season
+  leave out.
+- `weekdays` is Monday to Friday in every zone.
+- With `from … to`, a treatment moves only an end that's in doubt. It's an error if that leaves no
+  time on the air.
+- Times that could mean two things are errors: a bare `7:30`, a start at `midnight`, a stop that
+  equals its start, and `from 10:00 to 11:00 pm`.
+- An offset is less than 24 hours, and two clock changes can't be so close that the local times they
+  skip or repeat overlap.
+- Errors come in stages: words, then the season, zones and dates, then phrases, and then times in
+  doubt. A stage's errors hide those of the later ones.
