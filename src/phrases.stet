@@ -69,6 +69,7 @@ fn Phrase.expand(self, season: DateRange) -> List<Span> {
 
   var broadcasts = List<Span>(), troubles = List<(Day, Trouble)>()
   for day in season.first..season.last + 1 {
+    // The broadcasts so far have just the minutes that the earlier days describe.
     invariant every minute: Int {
       is_in(broadcasts, minute) == any done in season.first..day { @describes(done, minute) }
     }

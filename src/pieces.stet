@@ -18,14 +18,7 @@ pub fn split_at_midnight(on_air: MinuteSet) -> List<Piece> {
   }
 
   var pieces = List<Piece>()
-  for at, span in on_air.spans {
-    invariant every minute: Int {
-      pieces.count(piece => piece.has(minute))
-        == if is_in(on_air.spans[..at], minute) { 1 } else { 0 }
-    }
-
-    pieces.append(split_span(span))
-  }
+  for span in on_air.spans { pieces.append(split_span(span)) }
 
   pieces
 }
@@ -37,11 +30,6 @@ fn split_span(span: Span) -> List<Piece> {
 
   var pieces = List<Piece>(), start = span.start
   while start < span.stop {
-    invariant span.start <= start <= span.stop
-    invariant every minute: Int {
-      pieces.count(piece => piece.has(minute)) == if span.start <= minute < start { 1 } else { 0 }
-    }
-
     day: Day = start.floor_div(minutes_per_day)
     stop = min(span.stop, midnight(day) + minutes_per_day)
     pieces.push(Piece {

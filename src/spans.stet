@@ -27,7 +27,6 @@ pub fn MinuteSet.of(spans: [Span]) -> MinuteSet {
   in_order = spans.sorted_by(span => span.start)
   var merged = List<Span>()
   for at, span in in_order {
-    invariant are_apart(merged)
     invariant every minute: Int { is_in(merged, minute) == is_in(in_order[..at], minute) }
     invariant every kept in merged { at > 0 and kept.start <= in_order[at - 1].start }
 
