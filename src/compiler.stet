@@ -1,6 +1,7 @@
 // From the text of the source files to the rows.
 import ./calendar { Day, date_text }
 import ./definitions { Definitions }
+import ./names { appearance }
 import ./phrases { DateRange, Phrase }
 import ./programs
 import ./rows { Row }
@@ -62,7 +63,7 @@ fn missing_season(file: SourceFile) -> Report {
 }
 
 fn read_programs(take all: List<Statement>, definitions: Definitions) -> List<Program> {
-  var found = List<Program>(), names = Set<Text>(), errors = List<Report>()
+  var found = List<Program>(), names = Map<Text, Text>(), errors = List<Report>()
   for edit statement in all {
     found.push(read_program(edit statement, edit names, definitions)) catch report {
       errors.push(report)
@@ -73,19 +74,22 @@ fn read_programs(take all: List<Statement>, definitions: Definitions) -> List<Pr
   found
 }
 
-// A row only has a name to say which phrase it came from, so no two phrases may share one.
+// A row only has a name to say which phrase it came from, so no two names may look the same.
+// `names` has the earlier ones, by their appearance.
 fn read_program(
   edit statement: Statement,
-  edit names: Set<Text>,
+  edit names: Map<Text, Text>,
   definitions: Definitions,
 ) -> Program {
   statement.need("program")
   name = statement.name("a name for the program")
-  if names.has(name) {
-    fail statement.refusal("there's already a program named '{name}'")
+  looks = appearance(name)
+  if names.get(looks) is some(earlier) {
+    likeness = if earlier == name { "" } else { ", which looks the same in a row" }
+    fail statement.refusal("there's already a program named '{earlier}'{likeness}")
   }
 
-  names.add(name)
+  names[looks] = name
   statement.need(":")
   Program {
     place: statement.place(),

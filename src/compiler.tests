@@ -43,6 +43,35 @@ test "each bad program is reported, and two can't share a name" {
   ]
 }
 
+fn programs_named(all: [Str]) -> Text {
+  all.map(name => "program \"{name}\": daily at noon for an hour in Berlin").join("\n")
+}
+
+test "two programs can't have names that look the same" {
+  (first, second) = each(
+    ("N", "N "),
+    (" N", "N"),
+    ("N", "N\u{a0}"),
+    ("N", "N\u{200b}"),
+    ("Late News", "Late  News"),
+    ("Late News", "Late\u{a0}News"),
+    ("Caf\u{e9}", "Cafe\u{301}"),
+    ("Caf\u{e9}", "Cafe\u{200b}\u{301}"),
+  )
+  expect errors_of(programs_named([first, second]))
+    == ["in:2: there's already a program named '{first}', which looks the same in a row"]
+}
+
+test "names differ if their case, their accents or their words do" {
+  expect errors_of(programs_named(["Cafe", "cafe", "Caf\u{e9}", "Ca fe"])) == []
+}
+
+test "a name has to be visible" {
+  name = each("", " ", "\u{200b}", "\u{3164} \u{a0}")
+  expect errors_of(programs_named([name]))
+    == ["in:1: expected a name for the program, but found \"{name}\""]
+}
+
 test "a bad zone isn't also reported as missing" {
   expect errors_of("zone A +01:00\nprogram a: daily at noon for an hour in A")
     == ["in:1: expected ':', but found '+01:00'"]

@@ -1,6 +1,6 @@
 // Cuts a source file into statements, and lets a parser step through each one's words.
 import scan
-import unicode
+import ./names
 
 pub data Place { file: Text, line: Int }
 
@@ -120,7 +120,7 @@ pub fn Statement.need_end(self) {
 
 pub fn Statement.name(edit self, what: Str) -> Text {
   word = @words.get(@next) else fail @expected(what)
-  if @peek() is some("," | ":") or unicode.trim(word.text).is_empty() { fail @expected(what) }
+  if @peek() is some("," | ":") or names.appearance(word.text).is_empty() { fail @expected(what) }
   @next += 1
   word.text
 }
