@@ -28,9 +28,21 @@ pub fn weekday(day: Day) -> Weekday {
   (day + 3).floor_mod(7)
 }
 
+// Both ends are included, and a range such as Friday to Monday runs through the weekend.
+pub fn weekday_range(first: Weekday, last: Weekday) -> List<Weekday> {
+  claim every day: Weekday {
+    result.has(day)
+      == if first <= last { first <= day <= last } else { day >= first or day <= last }
+  }
+
+  List.filled_by((last - first).floor_mod(7) + 1, step => Weekday((first + step) % 7))
+}
+
 pub data Weekdays { included: [Bool; 7] = [false; 7] }
 
 pub fn Weekdays.of(days: [Weekday]) -> Weekdays {
+  claim every day: Weekday { result.included[day] == days.has(day) }
+
   var weekdays = Weekdays {}
   for day in days { weekdays.add(day) }
   weekdays

@@ -1,4 +1,5 @@
 // A recurring program, and how a season of it is lowered into rows.
+import time
 import ./calendar { Day, Weekdays, midnight, weekday }
 import ./pieces
 import ./rows { Row }
@@ -8,10 +9,32 @@ import ./spans { MinuteSet, Span, is_in }
 // Both ends are included.
 pub data DateRange { first: Day, last: Day } where first <= last
 
-pub fn DateRange.span(self) -> Span {
+fn DateRange.span(self) -> Span {
   claim every day: Day { result.has(midnight(day)) == (@first <= day <= @last) }
 
   Span { start: midnight(@first), stop: midnight(@last) + calendar.minutes_per_day }
+}
+
+// The dates that a clause lists. The ranges may come in any order, and may overlap.
+pub type Dates { listed: ProofOnly<List<DateRange>>, minutes: MinuteSet }
+  claim every day: Day {
+    is_in(@minutes.spans, midnight(day)) == is_listed(@listed, day)
+  }
+
+spec fn is_listed(ranges: [DateRange], day: Int) -> Bool {
+  any range in ranges { range.first <= day <= range.last }
+}
+
+pub fn Dates.of(ranges: [DateRange]) -> Dates {
+  claim result.listed == ranges
+
+  Dates { listed: proof_only(ranges), minutes: MinuteSet.of(ranges.map(range => range.span())) }
+}
+
+pub fn Dates.has(self, day: Day) -> Bool {
+  claim result == is_listed(@listed, day)
+
+  @minutes.has(midnight(day))
 }
 
 // Its weekdays and dates are the listeners', and go by the day on which a broadcast starts.
@@ -19,19 +42,28 @@ pub data Phrase {
   name: Text,
   weekdays: Weekdays,
   slot: Slot,
-  only_on: MinuteSet? = none,
-  except_on: MinuteSet,
+  only_on: Dates? = none,
+  except_on: Dates,
+}
+
+// What the weekdays, `except on` and `only on` mean. Each of them can only take days away.
+pub spec fn Phrase.asks_for(self, day: Day) -> Bool {
+  if is_listed(@except_on.listed, day) { return false }
+  if @only_on is some(dates) and not is_listed(dates.listed, day) { return false }
+  @weekdays.included[time.Date.from_day_number(day).weekday() - 1]
 }
 
 pub fn Phrase.is_due_on(self, day: Day) -> Bool {
+  claim result == @asks_for(day)
+
   @weekdays.has(weekday(day))
-    and not @except_on.has(midnight(day))
-    and if @only_on is some(dates) { dates.has(midnight(day)) } else { true }
+    and not @except_on.has(day)
+    and if @only_on is some(dates) { dates.has(day) } else { true }
 }
 
 // Whether the phrase asks for this minute of universal time in its broadcast of this local day.
 spec fn Phrase.describes(self, day: Day, minute: Int) -> Bool {
-  @is_due_on(day) and @slot.broadcasts_on(day) returns broadcasts and is_in(broadcasts, minute)
+  @asks_for(day) and @slot.broadcasts_on(day) returns broadcasts and is_in(broadcasts, minute)
 }
 
 pub data TroubledDays { days: List<(Day, Trouble)> }
@@ -55,7 +87,7 @@ pub fn Phrase.lower(self, season: DateRange) -> List<Row> {
 }
 
 spec fn Phrase.has_trouble_on(self, day: Day) -> Bool {
-  @is_due_on(day) and not (@slot.broadcasts_on(day) returns _)
+  @asks_for(day) and not (@slot.broadcasts_on(day) returns _)
 }
 
 fn Phrase.expand(self, season: DateRange) -> List<Span> {

@@ -2,9 +2,8 @@
 import ./calendar
 import ./clocks { DoubtKind }
 import ./definitions { Definitions }
-import ./phrases { DateRange, Phrase }
+import ./phrases { DateRange, Dates, Phrase }
 import ./slots { Ending, Slot, StartTime, Treatment }
-import ./spans { MinuteSet }
 import ./statements { Statement }
 import ./values
 
@@ -19,7 +18,7 @@ table Clause  | words: Str {
 pub fn read_phrase(edit statement: Statement, name: Str, definitions: Definitions) -> Phrase {
   weekdays = values.weekdays(edit statement)
   slot = read_slot(edit statement, definitions)
-  var phrase = Phrase { name, weekdays, slot, except_on: MinuteSet.of([]) }, seen = List<Clause>()
+  var phrase = Phrase { name, weekdays, slot, except_on: Dates.of([]) }, seen = List<Clause>()
 
   while not statement.is_at_end() {
     _ = values.eat_separator(edit statement)
@@ -89,7 +88,7 @@ fn read_start(edit statement: Statement) -> values.WrittenTime {
 }
 
 // Reads dates, ranges and the names of lists, as far as the next clause.
-fn read_dates(edit statement: Statement, definitions: Definitions) -> MinuteSet {
+fn read_dates(edit statement: Statement, definitions: Definitions) -> Dates {
   var ranges = List<DateRange>()
   loop {
     if statement.eat_parsed(calendar.parse_date) is some(first) {
@@ -102,7 +101,7 @@ fn read_dates(edit statement: Statement, definitions: Definitions) -> MinuteSet 
     }
 
     if not values.eat_separator(edit statement) or next_clause(statement) is not none {
-      return MinuteSet.of(ranges.map(range => range.span()))
+      return Dates.of(ranges)
     }
   }
 }

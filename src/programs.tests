@@ -15,8 +15,8 @@ fn message_of(text: Str) -> Text {
   "accepted"
 }
 
-fn days_of_may(dates: MinuteSet) -> List<Int> {
-  List.filled_by(31, index => index + 1).filter(day => dates.has((date("2027-04-30") + day) * 1440))
+fn days_of_may(dates: Dates) -> List<Int> {
+  List.filled_by(31, index => index + 1).filter(day => dates.has(date("2027-04-30") + day))
 }
 
 const daily = "daily at noon for an hour in Here"

@@ -172,7 +172,7 @@ fn run_of_weekdays(edit statement: Statement) -> List<Weekday> {
   if not statement.eat("to") { return [first] }
 
   last = statement.eat_parsed(parse_weekday) else fail statement.expected("a day of the week")
-  List.filled_by((last - first).floor_mod(7) + 1, step => Weekday((first + step) % 7))
+  calendar.weekday_range(first, last)
 }
 
 const weekday_names: List<Text> = [
