@@ -31,6 +31,11 @@ pub spec fn Zone.clock_at(self, minute: Int) -> Int {
   minute + if latest is some(index) { @changes[index].after } else { @first_offset }
 }
 
+// Whether the clocks go forward past a local time at this minute.
+spec fn Zone.jumps_over(self, local: Int, minute: Int) -> Bool {
+  @clock_at(minute - 1) < local < @clock_at(minute)
+}
+
 pub type BadChange = out_of_order | too_close
 
 pub fn Zone.add_change(edit self, at: Minute, offset: Offset) {
@@ -72,7 +77,22 @@ pub fn Zone.to_universal(self, local: Int) -> Reading {
     }
   }
 
-  claim if result is :doubtful(doubt) { doubt.by_old_clock != doubt.by_new_clock }
+  // The old clock is the first to show a repeated time.
+  claim if result is :doubtful(doubt) and doubt.kind is :repeated {
+    doubt.by_old_clock < doubt.by_new_clock
+  }
+
+  claim (result is :doubtful(doubt) and doubt.kind is :skipped)
+    == any jump: Minute { @jumps_over(local, jump) }
+
+  // The old clock would have shown a skipped time if it had run on after the jump, and the new one
+  // if it had been running before.
+  claim every jump: Minute {
+    if @jumps_over(local, jump) and result is :doubtful(doubt) {
+      doubt.by_old_clock == jump - 1 + (local - @clock_at(jump - 1))
+        and doubt.by_new_clock == jump - (@clock_at(jump) - local)
+    }
+  }
 
   // The clocks never go back past a time that's certain.
   claim if result is :certain(only) {
@@ -81,6 +101,7 @@ pub fn Zone.to_universal(self, local: Int) -> Reading {
 
   passed = @changes.partition_point(change => change.doubt_stop() <= local)
   if @changes.get(passed) is some(change) and change.doubt_start() <= local {
+    prove if change.after > change.before { @jumps_over(local, change.at) }
     return :doubtful(Doubt {
       kind: if change.after > change.before { :skipped } else { :repeated },
       by_old_clock: local - change.before,
