@@ -63,7 +63,7 @@ pub fn Phrase.is_due_on(self, day: Day) -> Bool {
 
 // Whether the phrase asks for this minute of universal time in its broadcast of this local day.
 spec fn Phrase.describes(self, day: Day, minute: Int) -> Bool {
-  @asks_for(day) and @slot.broadcasts_on(day) returns broadcasts and is_in(broadcasts, minute)
+  @asks_for(day) and @slot.is_on_air(day, minute)
 }
 
 pub data TroubledDays { days: List<(Day, Trouble)> }
@@ -87,7 +87,7 @@ pub fn Phrase.lower(self, season: DateRange) -> List<Row> {
 }
 
 spec fn Phrase.has_trouble_on(self, day: Day) -> Bool {
-  @asks_for(day) and not (@slot.broadcasts_on(day) returns _)
+  @asks_for(day) and @slot.is_refused_on(day)
 }
 
 fn Phrase.expand(self, season: DateRange) -> List<Span> {
@@ -102,8 +102,10 @@ fn Phrase.expand(self, season: DateRange) -> List<Span> {
   var broadcasts = List<Span>(), troubles = List<(Day, Trouble)>()
   for day in season.first..season.last + 1 {
     // The broadcasts so far have just the minutes that the earlier days describe.
-    invariant every minute: Int {
-      is_in(broadcasts, minute) == any done in season.first..day { @describes(done, minute) }
+    invariant if troubles.is_empty() {
+      every minute: Int {
+        is_in(broadcasts, minute) == any done in season.first..day { @describes(done, minute) }
+      }
     }
 
     invariant (troubles.size > 0) == any done in season.first..day { @has_trouble_on(done) }

@@ -1,7 +1,7 @@
 // A program's hours in its listeners' time, and where they fall in universal time on one date.
 import ./calendar { Day, Minute, TimeOfDay, midnight, minutes_per_day }
 import ./clocks { DoubtKind, Zone }
-import ./spans { Span }
+import ./spans { Span, is_in }
 
 pub type StartTime = Int where 0 <= it < minutes_per_day
 
@@ -26,6 +26,78 @@ pub type Edge = start | stop
 
 pub type Trouble = untreated(Edge, DoubtKind) | no_time_left | outside_calendar
 
+// The spec functions from here to `broadcasts_on` say what a slot means, for its claims.
+
+// The treatment that applies to a local time, if it's in doubt and the phrase has one.
+spec fn Slot.treatment_at(self, local: Int) -> Treatment? {
+  :doubtful(doubt) = @zone.to_universal(local) else return none
+  if doubt.kind is :skipped { @if_skipped } else { @if_repeated }
+}
+
+spec fn Slot.lacks_treatment(self, local: Int, kind: DoubtKind) -> Bool {
+  @zone.to_universal(local) is :doubtful(doubt)
+    and doubt.kind == kind
+    and @treatment_at(local) is none
+}
+
+// Either the clocks show this time exactly once, or the source says how to treat it.
+spec fn Slot.is_settled(self, local: Int) -> Bool {
+  @zone.to_universal(local) is :certain(_) or @treatment_at(local) is not none
+}
+
+// The two airings of a day are one and the same, unless the phrase uses both clocks.
+type Airing = first | second
+
+spec fn Slot.universal_time(self, local: Int, airing: Airing) -> Int {
+  match @zone.to_universal(local) {
+    :certain(minute) => minute
+    :doubtful(doubt) => match (@treatment_at(local), airing) {
+      (some(:old_clock), _) | (some(:both_clocks), :first) => doubt.by_old_clock
+      else => doubt.by_new_clock
+    }
+  }
+}
+
+spec fn Slot.start_on(self, day: Day, airing: Airing) -> Int {
+  @universal_time(@local_start(day), airing)
+}
+
+spec fn Slot.stop_on(self, day: Day, airing: Airing) -> Int {
+  match @ending {
+    :after(length) => @start_on(day, airing) + length
+    :at(time) => @universal_time(@local_stop(day, time) - 1, airing) + 1
+  }
+}
+
+spec fn Slot.is_canceled_on(self, day: Day) -> Bool {
+  @treatment_at(@local_start(day)) == :cancel
+    or (@ending is :at(time) and @treatment_at(@local_stop(day, time) - 1) == :cancel)
+}
+
+// Whether the broadcast of this local day has this minute of universal time.
+pub spec fn Slot.is_on_air(self, day: Day, minute: Int) -> Bool {
+  not @is_canceled_on(day)
+    and (@start_on(day, :first) <= minute < @stop_on(day, :first)
+      or @start_on(day, :second) <= minute < @stop_on(day, :second))
+}
+
+pub spec fn Slot.is_untreated_on(self, day: Day) -> Bool {
+  not @is_settled(@local_start(day))
+    or (@ending is :at(time) and not @is_settled(@local_stop(day, time) - 1))
+}
+
+spec fn Slot.can_air(self, day: Day, airing: Airing) -> Bool {
+  calendar.first_day * minutes_per_day
+    <= @start_on(day, airing)
+    < @stop_on(day, airing)
+    <= (calendar.last_day + 1) * minutes_per_day
+}
+
+pub spec fn Slot.is_refused_on(self, day: Day) -> Bool {
+  @is_untreated_on(day)
+    or not (@is_canceled_on(day) or (@can_air(day, :first) and @can_air(day, :second)))
+}
+
 // There's one broadcast, unless a treatment cancels it or doubles it.
 pub fn Slot.broadcasts_on(self, day: Day) -> List<Span> {
   spec start_time = day * minutes_per_day + @start
@@ -33,6 +105,23 @@ pub fn Slot.broadcasts_on(self, day: Day) -> List<Span> {
   spec is_stop_certain = match @ending {
     :after(_) => true
     :at(time) => @zone.to_universal(@local_stop(day, time) - 1) is :certain(_)
+  }
+
+  claim fails == @is_refused_on(day)
+  claim if succeeds {
+    every minute: Int { is_in(result, minute) == @is_on_air(day, minute) }
+  }
+
+  // A report names an end that's really in doubt, and the treatment that's really missing.
+  claim if fails :untreated(:start, kind) { @lacks_treatment(start_time, kind) }
+  claim if fails :untreated(:stop, kind) {
+    @ending is :at(time) and @lacks_treatment(@local_stop(day, time) - 1, kind)
+  }
+
+  // A broadcast is only dropped or doubled if the phrase says so.
+  claim if succeeds and result.is_empty() { @if_skipped == :cancel or @if_repeated == :cancel }
+  claim if succeeds and result.size > 1 {
+    result.size == 2 and (@if_skipped == :both_clocks or @if_repeated == :both_clocks)
   }
 
   // Nothing is refused without cause.
@@ -80,6 +169,15 @@ pub fn Slot.broadcasts_on(self, day: Day) -> List<Span> {
 // How many minutes longer a broadcast is because the clocks change in the middle of it. It's
 // negative if they go forward. A start or a stop that's in doubt is its treatment's business.
 pub fn Slot.minutes_gained_on(self, day: Day) -> Int {
+  claim if @ending is :at(time)
+      and @zone.to_universal(@local_start(day)) is :certain(_)
+      and @zone.to_universal(@local_stop(day, time) - 1) is :certain(_) {
+    @stop_on(day, :first) - @start_on(day, :first)
+      == @local_stop(day, time) - @local_start(day) + result
+  } else {
+    result == 0
+  }
+
   :at(time) = @ending else return 0
   local_first = @local_start(day)
   local_last = @local_stop(day, time) - 1
@@ -94,19 +192,11 @@ spec fn Slot.is_well_inside_calendar(self, day: Day) -> Bool {
   calendar.first_day < day and @local_start(day) + longest <= midnight(calendar.last_day)
 }
 
-// Either the clocks show this time exactly once, or the source says how to treat it.
-spec fn Slot.is_settled(self, local: Int) -> Bool {
-  match @zone.to_universal(local) {
-    :certain(_) => true
-    :doubtful(doubt) => if doubt.kind is :skipped {
-      @if_skipped is not none
-    } else {
-      @if_repeated is not none
-    }
-  }
-}
+fn Slot.local_start(self, day: Day) -> Int {
+  claim result == day * minutes_per_day + @start
 
-fn Slot.local_start(self, day: Day) -> Int { midnight(day) + @start }
+  midnight(day) + @start
+}
 
 // A stop that isn't later than the start is on the next day.
 fn Slot.local_stop(self, day: Day, time: TimeOfDay) -> Int {
