@@ -16,18 +16,70 @@ pub data Errors { reports: List<Report> }
 
 data Program { place: Place, phrase: Phrase }
 
+type Source { season: DateRange, programs: List<Program> }
+  claim have_own_names(@programs)
+
+spec fn have_own_names(all: [Program]) -> Bool {
+  every later in 0..all.size {
+    every earlier in 0..later { all[earlier].phrase.name != all[later].phrase.name }
+  }
+}
+
+// How many of the rows put the program with this name on the air in this minute.
+spec fn rows_airing(rows: [Row], name: Str, minute: Int) -> Int {
+  rows.count(row => row.phrase == name and row.has(minute))
+}
+
+// Each minute of each program is in exactly one row that has its name. No other minute is in a row
+// with that name, and no row has any other name.
+spec fn are_rows_of(rows: [Row], all: [Program], season: DateRange) -> Bool {
+  (every program in all {
+    every minute: Int {
+      rows_airing(rows, program.phrase.name, minute)
+        == if program.phrase.describes(season, minute) { 1 } else { 0 }
+    }
+  })
+    and every row in rows {
+      any program in all { row.phrase == program.phrase.name }
+    }
+}
+
 // The files count as one source, whose statements may come in any order. Each stage reports all of
 // its errors, and the next doesn't run after any, since it would only report their consequences.
 pub fn compile(files: [SourceFile]) -> Schedule {
   require not files.is_empty()
 
+  claim if succeeds {
+    read_source(files) returns source and are_rows_of(result.rows, source.programs, source.season)
+  }
+
+  claim if read_source(files) returns source {
+    fails == any program in source.programs { program.phrase.has_trouble_in(source.season) }
+  }
+
+  // One untreated time, on a day when its program is due, means no rows for any program.
+  claim if succeeds and read_source(files) returns source {
+    every program in source.programs {
+      every day in source.season.first..=source.season.last {
+        not (program.phrase.asks_for(day) and program.phrase.slot.is_untreated_on(day))
+      }
+    }
+  }
+
+  source = read_source(files)
+  Schedule {
+    rows: lower_programs(source.programs, source.season),
+    warnings: source.programs.flat_map(program => program.warnings(source.season)),
+  }
+}
+
+fn read_source(files: [SourceFile]) -> Source {
   all = split_files(files)
   definitions = read_definitions(all.filter(statement => not statement.is_next("program")))
   season = definitions.season else fail Errors { reports: [missing_season(files[0])] }
-  programs_read = read_programs(all.filter(statement => statement.is_next("program")), definitions)
-  Schedule {
-    rows: lower_programs(programs_read, season),
-    warnings: programs_read.flat_map(program => program.warnings(season)),
+  Source {
+    season,
+    programs: read_programs(all.filter(statement => statement.is_next("program")), definitions),
   }
 }
 
@@ -63,8 +115,13 @@ fn missing_season(file: SourceFile) -> Report {
 }
 
 fn read_programs(take all: List<Statement>, definitions: Definitions) -> List<Program> {
+  claim if succeeds { have_own_names(result) }
+
   var found = List<Program>(), names = Map<Text, Text>(), errors = List<Report>()
   for edit statement in all {
+    invariant have_own_names(found)
+    invariant every program in found { names.has(appearance(program.phrase.name)) }
+
     found.push(read_program(edit statement, edit names, definitions)) catch report {
       errors.push(report)
     }
@@ -81,6 +138,15 @@ fn read_program(
   edit names: Map<Text, Text>,
   definitions: Definitions,
 ) -> Program {
+  claim every key: Text {
+    if (old names).has(key) { names.has(key) }
+  }
+
+  claim if succeeds {
+    names.has(appearance(result.phrase.name))
+      and not (old names).has(appearance(result.phrase.name))
+  }
+
   statement.need("program")
   name = statement.name("a name for the program")
   looks = appearance(name)
@@ -98,17 +164,63 @@ fn read_program(
 }
 
 fn lower_programs(all: [Program], season: DateRange) -> List<Row> {
+  proved require have_own_names(all)
+  claim if succeeds { are_rows_of(result, all, season) }
+  claim fails == any program in all { program.phrase.has_trouble_in(season) }
+
   var rows = List<Row>(), errors = List<Report>()
-  for program in all {
-    rows.append(program.phrase.lower(season)) catch troubled {
+  for at, program in all {
+    invariant (errors.size > 0) == any done in all[..at] { done.phrase.has_trouble_in(season) }
+    invariant if errors.is_empty() { are_rows_of(rows, all[..at], season) }
+
+    own_rows = program.phrase.lower(season) catch troubled {
       for (day, trouble) in troubled.days {
         errors.push(program.report_on(day, explanation(trouble)))
       }
+
+      continue
     }
+
+    prove if errors.is_empty() { are_rows_of(rows + own_rows, all[..at + 1], season) } by {
+      one_more_program(rows, own_rows, all, at, season)
+    }
+
+    rows.append(own_rows)
   }
 
   fail_if_any(errors)
   rows
+}
+
+// A program's rows add nothing under an earlier name, and the earlier rows have nothing under its.
+proof fn one_more_program(rows: [Row], more: [Row], all: [Program], at: Int, season: DateRange) {
+  require 0 <= at < all.size, have_own_names(all), are_rows_of(rows, all[..at], season)
+  require every row in more { row.phrase == all[at].phrase.name }
+  require every minute: Int {
+    more.count(row => row.has(minute))
+      == if all[at].phrase.describes(season, minute) { 1 } else { 0 }
+  }
+
+  claim are_rows_of(rows + more, all[..at + 1], season)
+
+  name = all[at].phrase.name
+  prove every row in rows { row.phrase != name }
+  prove every minute: Int { rows_airing(rows, name, minute) == 0 }
+  prove every minute: Int {
+    rows_airing(more, name, minute) == more.count(row => row.has(minute))
+  }
+
+  prove every done in all[..at] {
+    every minute: Int { rows_airing(more, done.phrase.name, minute) == 0 }
+  }
+
+  prove every program in all {
+    every minute: Int {
+      rows_airing(rows + more, program.phrase.name, minute)
+        == rows_airing(rows, program.phrase.name, minute)
+          + rows_airing(more, program.phrase.name, minute)
+    }
+  }
 }
 
 fn Program.warnings(self, season: DateRange) -> List<Report> {

@@ -62,18 +62,30 @@ pub fn Phrase.is_due_on(self, day: Day) -> Bool {
 }
 
 // Whether the phrase asks for this minute of universal time in its broadcast of this local day.
-spec fn Phrase.describes(self, day: Day, minute: Int) -> Bool {
+spec fn Phrase.describes_on(self, day: Day, minute: Int) -> Bool {
   @asks_for(day) and @slot.is_on_air(day, minute)
 }
 
-pub data TroubledDays { days: List<(Day, Trouble)> }
+pub spec fn Phrase.describes(self, season: DateRange, minute: Int) -> Bool {
+  any day in season.first..=season.last { @describes_on(day, minute) }
+}
+
+spec fn Phrase.has_trouble_on(self, day: Day) -> Bool {
+  @asks_for(day) and @slot.is_refused_on(day)
+}
+
+pub spec fn Phrase.has_trouble_in(self, season: DateRange) -> Bool {
+  any day in season.first..=season.last { @has_trouble_on(day) }
+}
+
+// It's never empty, since a failure with nothing to report could pass for a success.
+pub data TroubledDays { days: List<(Day, Trouble)> } where not days.is_empty()
 
 pub fn Phrase.lower(self, season: DateRange) -> List<Row> {
   // Each minute that the phrase describes is in exactly one row, and no other minute is in any.
   claim if succeeds {
     every minute: Int {
-      result.count(row => row.has(minute))
-        == if any day in season.first..=season.last { @describes(day, minute) } { 1 } else { 0 }
+      result.count(row => row.has(minute)) == if @describes(season, minute) { 1 } else { 0 }
     }
   }
 
@@ -81,30 +93,24 @@ pub fn Phrase.lower(self, season: DateRange) -> List<Row> {
     every row in result { row.phrase == @name }
   }
 
-  claim fails == any day in season.first..=season.last { @has_trouble_on(day) }
+  claim fails == @has_trouble_in(season)
 
   rows.fold(@name, pieces.split_at_midnight(MinuteSet.of(@expand(season))))
 }
 
-spec fn Phrase.has_trouble_on(self, day: Day) -> Bool {
-  @asks_for(day) and @slot.is_refused_on(day)
-}
-
 fn Phrase.expand(self, season: DateRange) -> List<Span> {
   claim if succeeds {
-    every minute: Int {
-      is_in(result, minute) == any day in season.first..=season.last { @describes(day, minute) }
-    }
+    every minute: Int { is_in(result, minute) == @describes(season, minute) }
   }
 
-  claim fails == any day in season.first..=season.last { @has_trouble_on(day) }
+  claim fails == @has_trouble_in(season)
 
   var broadcasts = List<Span>(), troubles = List<(Day, Trouble)>()
   for day in season.first..season.last + 1 {
     // The broadcasts so far have just the minutes that the earlier days describe.
     invariant if troubles.is_empty() {
       every minute: Int {
-        is_in(broadcasts, minute) == any done in season.first..day { @describes(done, minute) }
+        is_in(broadcasts, minute) == any done in season.first..day { @describes_on(done, minute) }
       }
     }
 

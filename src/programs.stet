@@ -16,6 +16,8 @@ table Clause  | words: Str {
 
 // weekdays at seven in the evening for 30 minutes in Berlin, except on holidays
 pub fn read_phrase(edit statement: Statement, name: Str, definitions: Definitions) -> Phrase {
+  claim if succeeds { result.name == name }
+
   weekdays = values.weekdays(edit statement)
   slot = read_slot(edit statement, definitions)
   var phrase = Phrase { name, weekdays, slot, except_on: Dates.of([]) }, seen = List<Clause>()
