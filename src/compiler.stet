@@ -73,7 +73,17 @@ pub fn compile(files: [SourceFile]) -> Schedule {
   }
 }
 
+spec fn are_read_from(found: [Program], written: [Statement]) -> Bool {
+  found.size == written.size and every at, program in found { program.place == written[at].place() }
+}
+
 fn read_source(files: [SourceFile]) -> Source {
+  // Each program statement becomes one program, in the order of the source.
+  claim if succeeds {
+    split_files(files) returns written
+      and are_read_from(result.programs, written.filter(statement => statement.is_next("program")))
+  }
+
   all = split_files(files)
   definitions = read_definitions(all.filter(statement => not statement.is_next("program")))
   season = definitions.season else fail Errors { reports: [missing_season(files[0])] }
@@ -87,9 +97,21 @@ fn fail_if_any(take reports: List<Report>) {
   if not reports.is_empty() { fail Errors { reports } }
 }
 
+spec fn statements_of(file: SourceFile) -> [Statement] {
+  if statements.split(file.name, file.text) returns all { all } else { [] }
+}
+
 fn split_files(files: [SourceFile]) -> List<Statement> {
+  claim if succeeds {
+    every file in files { statements.split(file.name, file.text) returns _ }
+  }
+
+  claim if succeeds { result == files.flat_map(file => statements_of(file)) }
+
   var all = List<Statement>(), errors = List<Report>()
-  for file in files {
+  for at, file in files {
+    invariant if errors.is_empty() { all == files[..at].flat_map(done => statements_of(done)) }
+
     all.append(statements.split(file.name, file.text)) catch report { errors.push(report) }
   }
 
@@ -115,10 +137,11 @@ fn missing_season(file: SourceFile) -> Report {
 }
 
 fn read_programs(take all: List<Statement>, definitions: Definitions) -> List<Program> {
-  claim if succeeds { have_own_names(result) }
+  claim if succeeds { have_own_names(result) and are_read_from(result, old all) }
 
   var found = List<Program>(), names = Map<Text, Text>(), errors = List<Report>()
-  for edit statement in all {
+  for at, edit statement in all {
+    invariant if errors.is_empty() { are_read_from(found, (old all)[..at]) }
     invariant have_own_names(found)
     invariant every program in found { names.has(appearance(program.phrase.name)) }
 
@@ -138,6 +161,7 @@ fn read_program(
   edit names: Map<Text, Text>,
   definitions: Definitions,
 ) -> Program {
+  claim if succeeds { result.place == (old statement).place() }
   claim every key: Text {
     if (old names).has(key) { names.has(key) }
   }

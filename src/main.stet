@@ -3,6 +3,7 @@ import cli
 import io
 import ./compiler { SourceFile }
 import ./output
+import ./rows { Row }
 
 // Compiles programs in their listeners' local time into transmitter rows in universal time.
 data Options { files: Files }
@@ -15,10 +16,27 @@ fn read_source(file: cli.File) -> SourceFile {
   SourceFile { name: file.text(), text: io.read_text(file.path()) }
 }
 
+fn print_table(rows: [Row]) {
+  claim if succeeds { io.printed() == output.as_table(rows).bytes }
+
+  io.with_stdout(add => add(output.as_table(rows)))
+}
+
 fn main() -> u8 {
   // A source with an error gives no rows at all, so a partial schedule never reaches a transmitter.
   claim before io.with_stdout(_) { compiler.compile returned _ }
-  claim never uses Stdout except [io.with_stdout, cli.read, cli.report]
+  claim never uses Stdout except [print_table, cli.read, cli.report]
+
+  // What it prints is the table of all the rows that were compiled.
+  claim before print_table(rows) {
+    last compiler.compile returned compiled and rows == compiled.rows
+  }
+
+  claim if result == 0 {
+    after compiler.compile(_) returned _ { print_table returned _ }
+  }
+
+  claim print_table.calls.size <= 1
 
   options = cli.read<Options>("airtime") catch e { return cli.report(e) }
   files = options.files.map(read_source) catch e { return io.report(2, "airtime: {e}") }
@@ -29,7 +47,7 @@ fn main() -> u8 {
 
   for report in schedule.warnings { io.print_error("warning: {report.text()}") }
 
-  io.with_stdout(add => add(output.as_table(schedule.rows))) catch e {
+  print_table(schedule.rows) catch e {
     return io.report(3, "airtime: the output is incomplete: {e}")
   }
 
