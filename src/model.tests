@@ -1,85 +1,32 @@
 // Compares the whole compiler, from source text to printed rows, with a slow model that watches a
-// clock minute by minute. The model shares no code with it, and counts from Monday, March 1, 2027.
+// clock minute by minute. The model shares no code with it.
 import time
 import ./compiler { SourceFile }
+import ./drawn { Choice, Clocks, Days, Listed, Show, Stretch, day_zero, season_days, source_text }
 import ./output
 
-const season_days = 21
-
-type SeasonDay = Int where 0 <= it < season_days
-type QuarterHours = Int where 0 <= it < 96
-type Nudge = Int where -8 <= it <= 8
-type Minutes = Int where 1 <= it < 1440
-
-// The clocks move by `shift` on one day, and back again ten days later. All are in quarter hours.
-data Clocks { east: QuarterHours, shift: Nudge, day: SeasonDay, local_time: QuarterHours }
-
-fn Clocks.usual_offset(self) -> Int { (@east - 48) * 15 }
-fn Clocks.shifted_offset(self) -> Int { @usual_offset() + @shift * 15 }
-fn Clocks.first_change(self) -> Int { @day * 1440 + @local_time * 15 - @usual_offset() }
-fn Clocks.second_change(self) -> Int { @first_change() + 10 * 1440 }
-
-fn Clocks.show(self, minute: Int) -> Int {
-  is_shifted = @first_change() <= minute < @second_change()
-  minute + if is_shifted { @shifted_offset() } else { @usual_offset() }
-}
-
-table Choice | words: Str {
-  by_old     | "use the old clock"
-  by_new     | "use the new clock"
-  both       | "use both clocks"
-  cancel     | "cancel"
-}
-
-// It starts within two hours of the time of the changes, so that it's often in doubt.
-data Show {
-  weekdays: [Bool; 7],
-  nudge: Nudge,
-  length: Minutes,
-  has_stop: Bool,
-  days_off: [SeasonDay; 2],
-  if_skipped: Choice?,
-  if_repeated: Choice?,
-} where weekdays.has(true) and if_skipped != :both
-
-fn Show.start(self, clocks: Clocks) -> Int { ((clocks.local_time + @nudge) * 15).floor_mod(1440) }
-
-fn day_zero() -> time.Date { time.Date { year: 2027, month: 3, day: 1 } }
-fn date_of(day: Int) -> time.Date { day_zero().plus_days(day) else panic("it's in 2027") }
-fn digits(minutes: Int) -> Text { "{(minutes / 60).zero_pad(2)}:{(minutes % 60).zero_pad(2)}" }
-
-fn signed(offset: Int) -> Text {
-  (if offset < 0 { "-" } else { "+" }) + digits(offset.abs())
-}
-
-fn change_line(offset: Int, at: Int) -> Text {
-  " {signed(offset)} from {date_of(at.floor_div(1440))} {digits(at.floor_mod(1440))} UTC"
-}
-
-fn source_text(clocks: Clocks, show: Show) -> Text {
-  var days = List<Text>()
-  for index, name in ["Mon", "Tue", "Wed", "Thu", "Fri", "Sat", "Sun"] {
-    if show.weekdays[index] { days.push(name) }
+fn includes(days: Days, weekday: Int) -> Bool {
+  match days {
+    :daily => true
+    :weekdays => weekday < 5
+    :weekends => weekday >= 5
+    :each(only) => weekday == Int(only)
+    :through(first, last) => {
+      var at = Int(first)
+      while at != weekday and at != Int(last) { at = (at + 1) % 7 }
+      at == weekday
+    }
   }
+}
 
-  start = show.start(clocks)
-  hours = if show.has_stop {
-    "from {digits(start)} to {digits((start + show.length) % 1440)}"
-  } else {
-    "at {digits(start)} for {show.length} minutes"
-  }
+fn lists(listed: Listed, day: Int) -> Bool {
+  (listed.named + listed.direct).any(stretch => 0 <= day - stretch.first <= stretch.more_days)
+}
 
-  var text = """
-    season: {date_of(0)} to {date_of(season_days - 1)}
-    zone There: {signed(clocks.usual_offset())}
-    {change_line(clocks.shifted_offset(), clocks.first_change())}
-    {change_line(clocks.usual_offset(), clocks.second_change())}
-    dates off: {show.days_off.map(day => "{date_of(day)}").join(", ")}
-    program Show: {days.join(", ")} {hours} in There, except on off
-    """
-  if show.if_skipped is some(choice) { text += ", if skipped {choice.words}" }
-  if show.if_repeated is some(choice) { text += ", if repeated {choice.words}" }
-  text
+fn is_due(show: Show, day: Int) -> Bool {
+  if show.only_on is some(listed) and not lists(listed, day) { return false }
+  if show.except_on is some(listed) and lists(listed, day) { return false }
+  show.days.any(days => includes(days, day % 7))
 }
 
 type Refused {}
@@ -108,14 +55,13 @@ fn find_time(clocks: Clocks, show: Show, local: Int) -> [Int; 2]? {
 fn described_minutes(clocks: Clocks, show: Show) -> List<Int> {
   var minutes = Set<Int>()
   for day in 0..season_days {
-    if not show.weekdays[day % 7] or show.days_off.has(day) { continue }
+    if not is_due(show, day) { continue }
 
     local = day * 1440 + show.start(clocks)
     starts = find_time(clocks, show, local)
-    lasts = if show.has_stop {
-      find_time(clocks, show, local + show.length - 1)
-    } else {
-      starts.map(both => [both[0] + show.length - 1, both[1] + show.length - 1])
+    lasts = match show.ending {
+      :stops(after) => find_time(clocks, show, local + after - 1)
+      :lasts(length) => starts.map(both => [both[0] + length - 1, both[1] + length - 1])
     }
 
     (some(start), some(last)) = (starts, lasts) else continue
@@ -172,11 +118,13 @@ test "every start, stop and treatment around a change at midnight" {
   for nudge in -6..=6 {
     for length in [1, 15, 16, 60, 61, 150] {
       expect_agreement(clocks, Show {
-        weekdays: [true; 7],
+        days: [:daily],
         nudge,
-        length,
-        has_stop: true,
-        days_off: [0, 10],
+        ending: :stops(length),
+        except_on: Listed {
+          named: [0, 10].map(first => Stretch { first, more_days: 0 }),
+          direct: [],
+        },
         if_skipped: if choice is :both { :cancel } else { choice },
         if_repeated: choice,
       })
