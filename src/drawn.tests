@@ -178,7 +178,27 @@ fn Clocks.lines(self, zone: Str) -> List<Text> {
   ]
 }
 
-pub fn source_text(clocks: Clocks, show: Show) -> Text {
+pub type ZoneName = here | there
+pub data Program { zone: ZoneName, show: Show }
+type Programs = List<Program> where 1 <= it.size <= 3
+
+// The programs are named p1, p2 and so on, after their lines in the source.
+pub data Service { zones: [Clocks; 2], programs: Programs }
+
+pub fn Service.clocks_of(self, program: Program) -> Clocks { @zones[Int(program.zone)] }
+
+pub fn Service.programs_text(self) -> Text {
+  var programs = List<Text>(), lists = List<Text>()
+  for at, program in @programs {
+    lines = program.show.lines("p{at + 1}", program.zone.name, @clocks_of(program))
+    programs.push(lines[0])
+    lists.extend(lines[1..])
+  }
+
+  (programs + lists).join("\n")
+}
+
+pub fn Service.clocks_text(self) -> Text {
   season = "season: {date_of(0)} to {date_of(season_days - 1)}"
-  ([season] + clocks.lines("There") + show.lines("Show", "There", clocks)).join("\n")
+  ([season] + ZoneName.all.flat_map(zone => @zones[Int(zone)].lines(zone.name))).join("\n")
 }

@@ -1,8 +1,8 @@
-// Compares the whole compiler, from source text to printed rows, with a slow model that watches a
-// clock minute by minute. The model shares no code with it.
+// Compares the whole compiler, from source text to printed rows and reports, with a slow model that
+// watches a clock minute by minute. The model shares no code with it.
 import time
 import ./compiler { SourceFile }
-import ./drawn { Choice, Clocks, Days, Listed, Show, Stretch, day_zero, season_days, source_text }
+import ./drawn { Choice, Clocks, Days, Listed, Program, Service, Show, Stretch }
 import ./output
 
 fn includes(days: Days, weekday: Int) -> Bool {
@@ -29,22 +29,30 @@ fn is_due(show: Show, day: Int) -> Bool {
   show.days.any(days => includes(days, day % 7))
 }
 
-type Refused {}
+type Refused { why: Text }
+
+fn minutes_near(local: Int) -> List<Int> { List.filled_by(2880, index => local - 1440 + index) }
+
+fn showings(clocks: Clocks, local: Int) -> List<Int> {
+  minutes_near(local).filter(minute => clocks.show(minute) == local)
+}
 
 // When a local time is in a first broadcast and in a second, or none if they're canceled.
-fn find_time(clocks: Clocks, show: Show, local: Int) -> [Int; 2]? {
-  nearby = List.filled_by(2880, index => local - 1440 + index)
-  shown = nearby.filter(minute => clocks.show(minute) == local)
+fn find_time(clocks: Clocks, show: Show, edge: Str, local: Int) -> [Int; 2]? {
+  shown = showings(clocks, local)
   if shown.size == 1 { return [shown[0], shown[0]] }
 
   (choice, by_old, by_new) = if shown.size == 2 {
     (show.if_repeated, shown[0], shown[1])
   } else {
-    jump = nearby.first_where(minute => clocks.show(minute) > local) else panic("clocks go on")
+    jump = minutes_near(local).first_where(minute => clocks.show(minute) > local)
+      else panic("clocks go on")
     (show.if_skipped, jump - 1 + local - clocks.show(jump - 1), jump + local - clocks.show(jump))
   }
 
-  match choice else fail Refused {} {
+  kind = if shown.size == 2 { "repeated" } else { "skipped" }
+  why = "{edge} at a local time that's {kind} by a clock change"
+  match choice else fail Refused { why } {
     :by_old => [by_old, by_old]
     :by_new => [by_new, by_new]
     :both => [by_old, by_new]
@@ -52,26 +60,59 @@ fn find_time(clocks: Clocks, show: Show, local: Int) -> [Int; 2]? {
   }
 }
 
-fn described_minutes(clocks: Clocks, show: Show) -> List<Int> {
-  var minutes = Set<Int>()
-  for day in 0..season_days {
-    if not is_due(show, day) { continue }
-
-    local = day * 1440 + show.start(clocks)
-    starts = find_time(clocks, show, local)
-    lasts = match show.ending {
-      :stops(after) => find_time(clocks, show, local + after - 1)
-      :lasts(length) => starts.map(both => [both[0] + length - 1, both[1] + length - 1])
-    }
-
-    (some(start), some(last)) = (starts, lasts) else continue
-    for which in 0..2 {
-      if last[which] < start[which] { fail Refused {} }
-      for minute in start[which]..=last[which] { minutes.add(minute) }
-    }
+fn minutes_on_air(clocks: Clocks, show: Show, local: Int) -> List<Int> {
+  starts = find_time(clocks, show, "starts", local)
+  lasts = match show.ending {
+    :stops(after) => find_time(clocks, show, "has its last minute", local + after - 1)
+    :lasts(length) => starts.map(both => [both[0] + length - 1, both[1] + length - 1])
   }
 
-  minutes.keys().sorted()
+  (some(start), some(last)) = (starts, lasts) else return []
+  var minutes = List<Int>()
+  for which in 0..2 {
+    if last[which] < start[which] {
+      fail Refused { why: "has no time left on the air, by the clock that its phrase says to use" }
+    }
+
+    for minute in start[which]..=last[which] { minutes.push(minute) }
+  }
+
+  minutes
+}
+
+fn warning(clocks: Clocks, show: Show, local: Int) -> Text? {
+  :stops(written) = show.ending else return none
+  [first] = showings(clocks, local) else return none
+  [last] = showings(clocks, local + written - 1) else return none
+  lasted = last - first + 1
+  if lasted == written { return none }
+  change = if lasted > written {
+    "{lasted - written} minutes longer"
+  } else {
+    "{written - lasted} minutes shorter"
+  }
+
+  "is {change}, because the clocks change during it"
+}
+
+// What the model makes of one program. Its minutes are in order.
+data Verdict { minutes: List<Int>, warnings: List<Text>, errors: List<Text> }
+
+fn verdict(clocks: Clocks, show: Show, line: Int) -> Verdict {
+  var minutes = Set<Int>(), warnings = List<Text>(), errors = List<Text>()
+  for day in 0..drawn.season_days {
+    if not is_due(show, day) { continue }
+
+    subject = "programs:{line}: 'p{line}' of {drawn.date_of(day)}"
+    local = day * 1440 + show.start(clocks)
+    minutes.extend(minutes_on_air(clocks, show, local)) catch refused {
+      errors.push("{subject} {refused.why}")
+    }
+
+    if warning(clocks, show, local) is some(text) { warnings.push("{subject} {text}") }
+  }
+
+  Verdict { minutes: minutes.keys().sorted(), warnings, errors }
 }
 
 fn minutes_in(text: Str) -> Int {
@@ -80,36 +121,76 @@ fn minutes_in(text: Str) -> Int {
 }
 
 fn day_in(text: Str) -> Int {
-  time.days_between(day_zero(), time.Date.parse(text) else panic("a bad date"))
+  time.days_between(drawn.day_zero(), time.Date.parse(text) else panic("a bad date"))
+}
+
+data PrintedRow { name: Text, first: Int, last: Int, letters: Text, start: Int, stop: Int }
+
+fn read_row(line: Str) -> PrintedRow {
+  [first, last, letters, start, stop, name] = line.words().list() else panic("a bad row")
+  expect minutes_in(start) < minutes_in(stop) <= 1440
+  PrintedRow {
+    name,
+    first: day_in(first),
+    last: day_in(last),
+    letters,
+    start: minutes_in(start),
+    stop: minutes_in(stop),
+  }
 }
 
 // Does what a transmitter would. A minute that's in two rows is listed twice.
-fn transmitted_minutes(table: Str) -> List<Int> {
+fn transmitted_minutes(rows: [PrintedRow]) -> List<Int> {
   var minutes = List<Int>()
-  for line in table.lines()[1..] {
-    [first, last, days, start, stop, "Show"] = line.words().list() else panic("a bad row")
-    expect minutes_in(start) < minutes_in(stop) <= 1440
-    for day in day_in(first)..=day_in(last) {
-      if days[day.floor_mod(7)] == '.' { continue }
-      for minute in minutes_in(start)..minutes_in(stop) { minutes.push(day * 1440 + minute) }
+  for row in rows {
+    for day in row.first..=row.last {
+      if row.letters[day.floor_mod(7)] == '.' { continue }
+      for minute in row.start..row.stop { minutes.push(day * 1440 + minute) }
     }
   }
 
   minutes.sorted()
 }
 
-fn expect_agreement(clocks: Clocks, show: Show) {
-  file = SourceFile { name: "in", text: source_text(clocks, show) }
-  expected = some(described_minutes(clocks, show)) catch _ { none }
-  table = some(output.as_table(compiler.compile([file]).rows)) catch _ { none }
-  expect table.map(text => transmitted_minutes(text)) == expected
+fn expect_agreement(service: Service) {
+  verdicts = List.filled_by(service.programs.size, at => {
+    program = service.programs[at]
+    verdict(service.clocks_of(program), program.show, at + 1)
+  })
+
+  files = [
+    SourceFile { name: "programs", text: service.programs_text() },
+    SourceFile { name: "clocks", text: service.clocks_text() },
+  ]
+  schedule = compiler.compile(files) catch errors {
+    // What follows a semicolon is advice.
+    reported = errors.reports.map(report => copy report.text().cut(';').0)
+    expect not reported.is_empty() and reported == verdicts.flat_map(each => each.errors)
+    return
+  }
+
+  expect verdicts.flat_map(each => each.errors) == []
+  expect schedule.warnings.map(report => report.text()) == verdicts.flat_map(each => each.warnings)
+
+  rows = output.as_table(schedule.rows).lines()[1..].map(read_row)
+  own_rows = List.filled_by(verdicts.size, at => rows.filter(row => row.name == "p{at + 1}"))
+  expect rows == own_rows.flat_map(each => each)
+  for at, own in own_rows { expect transmitted_minutes(own) == verdicts[at].minutes }
+}
+
+fn one_show(clocks: Clocks, take show: Show) -> Service {
+  Service { zones: [clocks; 2], programs: [Program { zone: :here, show }] }
 }
 
 test "the printed rows have exactly the minutes that the source describes" (
   clocks: Clocks,
   show: Show,
 ) {
-  expect_agreement(clocks, show)
+  expect_agreement(one_show(clocks, show))
+}
+
+test "several programs get their own rows, or else all their errors" (service: Service) {
+  expect_agreement(service)
 }
 
 test "every start, stop and treatment around a change at midnight" {
@@ -117,7 +198,7 @@ test "every start, stop and treatment around a change at midnight" {
   choice = each(Choice.all)
   for nudge in -6..=6 {
     for length in [1, 15, 16, 60, 61, 150] {
-      expect_agreement(clocks, Show {
+      show = Show {
         days: [:daily],
         nudge,
         ending: :stops(length),
@@ -127,7 +208,9 @@ test "every start, stop and treatment around a change at midnight" {
         },
         if_skipped: if choice is :both { :cancel } else { choice },
         if_repeated: choice,
-      })
+      }
+
+      expect_agreement(one_show(clocks, show))
     }
   }
 }
