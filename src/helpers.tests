@@ -1,4 +1,4 @@
-// Lets tests write dates and times as people do.
+// Lets tests write dates and times as people do, and count the rows that some days need.
 import ./calendar { Day, Minute, TimeOfDay }
 import ./clocks { Zone }
 
@@ -22,4 +22,25 @@ pub fn berlin() -> Zone {
   zone.add_change(minute_at("2027-03-28 01:00"), 120)
   zone.add_change(minute_at("2027-10-31 01:00"), 60)
   zone
+}
+
+fn is_one_row(days: [Int]) -> Bool {
+  every day in days[0]..=days[days.size - 1] {
+    days.has(day) == days.any(other => (other - day) % 7 == 0)
+  }
+}
+
+// Tries every way to cut the days into stretches that are one row each.
+pub fn fewest_rows(days: [Int]) -> Int {
+  var fewest: List<Int> = [0]
+  for end in 1..=days.size {
+    var best = end
+    for cut in 0..end {
+      if is_one_row(days[cut..end]) { best = min(best, fewest[cut] + 1) }
+    }
+
+    fewest.push(best)
+  }
+
+  fewest[days.size]
 }

@@ -3,6 +3,7 @@
 import time
 import ./compiler { SourceFile }
 import ./drawn { Choice, Clocks, Days, Listed, Program, Service, Show, Stretch }
+import ./helpers { fewest_rows }
 import ./output
 
 fn includes(days: Days, weekday: Int) -> Bool {
@@ -152,6 +153,30 @@ fn transmitted_minutes(rows: [PrintedRow]) -> List<Int> {
   minutes.sorted()
 }
 
+// Cuts the minutes at each gap and each midnight, and lists the days that have each start and stop.
+fn days_by_hours(minutes: [Int]) -> Map<(Int, Int), List<Int>> {
+  var days = Map<(Int, Int), List<Int>>(), start = 0
+  for at, minute in minutes {
+    time = minute.floor_mod(1440)
+    if time == 0 or minutes.get(at - 1) != minute - 1 { start = time }
+    if time == 1439 or minutes.get(at + 1) != minute + 1 {
+      days.get_or_insert((start, time + 1), []).push(minute.floor_div(1440))
+    }
+  }
+
+  days
+}
+
+fn expect_short_list(rows: [PrintedRow], minutes: [Int]) {
+  expect rows.map(row => row.first * 1440 + row.start).is_sorted()
+  for hours, days in days_by_hours(minutes) {
+    alike = rows.filter(row => (row.start, row.stop) == hours)
+    expect alike.size == fewest_rows(days)
+    expect alike.all(row => days.has(row.first) and days.has(row.last))
+    expect every at in 1..alike.size { alike[at - 1].last < alike[at].first }
+  }
+}
+
 fn expect_agreement(service: Service) {
   verdicts = List.filled_by(service.programs.size, at => {
     program = service.programs[at]
@@ -175,7 +200,10 @@ fn expect_agreement(service: Service) {
   rows = output.as_table(schedule.rows).lines()[1..].map(read_row)
   own_rows = List.filled_by(verdicts.size, at => rows.filter(row => row.name == "p{at + 1}"))
   expect rows == own_rows.flat_map(each => each)
-  for at, own in own_rows { expect transmitted_minutes(own) == verdicts[at].minutes }
+  for at, own in own_rows {
+    expect transmitted_minutes(own) == verdicts[at].minutes
+    expect_short_list(own, verdicts[at].minutes)
+  }
 }
 
 fn one_show(clocks: Clocks, take show: Show) -> Service {
@@ -212,5 +240,25 @@ test "every start, stop and treatment around a change at midnight" {
 
       expect_agreement(one_show(clocks, show))
     }
+  }
+}
+
+// It's on from 23:30 to 00:30 UTC by the usual clock. The shifted one moves it to one side of
+// midnight, or splits it in another place.
+test "a program that's split at midnight, and moves with the clocks, gets the fewest rows" {
+  clocks = Clocks { east: 56, shift: each(-4, -1, 2), day: each(2, 6), local_time: 12 }
+  days = each(Days.daily, :weekdays, :through(:saturday, :tuesday))
+  for first in 0..drawn.season_days {
+    show = Show {
+      days: [days],
+      nudge: -6,
+      ending: :lasts(60),
+      except_on: Listed { named: [], direct: [Stretch { first, more_days: first % 3 }] },
+      if_skipped: none,
+      if_repeated: none,
+    }
+
+    expect verdict(clocks, show, 1).errors == []
+    expect_agreement(one_show(clocks, show))
   }
 }

@@ -1,5 +1,5 @@
 import ./calendar { date_text }
-import ./helpers { date }
+import ./helpers { date, fewest_rows }
 
 const evening = Hours { start: 1140, stop: 1170 }
 
@@ -29,27 +29,6 @@ test "hours that come back carry on their earlier row" {
   expect fold("news", pieces).map(row => (row.first, row.last)) == [(0, 7), (1, 8)]
 }
 
-fn is_one_row(days: [Int]) -> Bool {
-  every day in days[0]..=days[days.size - 1] {
-    days.has(day) == days.any(other => (other - day) % 7 == 0)
-  }
-}
-
-// Tries every way to cut the days into stretches that are one row each.
-fn fewest_rows(days: [Int]) -> Int {
-  var fewest: List<Int> = [0]
-  for end in 1..=days.size {
-    var best = end
-    for cut in 0..end {
-      if is_one_row(days[cut..end]) { best = min(best, fewest[cut] + 1) }
-    }
-
-    fewest.push(best)
-  }
-
-  fewest[days.size]
-}
-
 fn expect_fewest_rows(days: [Int]) {
   rows = fold_days(days)
   expect rows.size == fewest_rows(days)
@@ -71,4 +50,22 @@ test "a weekly pattern with exceptions gets the fewest rows" (
   expect_fewest_rows(
     List.filled_by(56, day => day).filter(day => pattern[day % 7] != exceptions.has(day))
   )
+}
+
+// Two of them share a start, and two a stop.
+const mixed_hours: List<Hours> = [
+  Hours { start: 0, stop: 30 },
+  Hours { start: 0, stop: 90 },
+  Hours { start: 60, stop: 90 },
+]
+
+type Choice = Int where 0 <= it < 3
+
+test "days with different hours get the fewest rows for each" (choices: [Choice; 28]) {
+  pieces = List.filled_by(28, day => Piece { day, hours: mixed_hours[choices[day]] })
+  rows = fold("news", pieces)
+  for hours in mixed_hours {
+    days = pieces.filter(piece => piece.hours == hours).map(piece => Int(piece.day))
+    expect rows.count(row => row.hours == hours) == fewest_rows(days)
+  }
 }
