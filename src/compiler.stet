@@ -1,10 +1,12 @@
 // From the text of the source files to the rows.
+part proofs/compiler
+
 import ./calendar { Day, date_text }
 import ./definitions { Definitions }
 import ./names { appearance }
 import ./phrases { DateRange, Phrase }
 import ./programs
-import ./rows { Row }
+import ./rows { Row, are_fewest }
 import ./slots { Edge, Trouble }
 import ./statements { Place, Report, Statement }
 
@@ -44,6 +46,12 @@ spec fn are_rows_of(rows: [Row], all: [Program], season: DateRange) -> Bool {
     }
 }
 
+spec fn has_fewest_each(rows: [Row], all: [Program]) -> Bool {
+  every program in all {
+    are_fewest(rows.filter(row => row.phrase == program.phrase.name))
+  }
+}
+
 // The files count as one source, whose statements may come in any order. Each stage reports all of
 // its errors, and the next doesn't run after any, since it would only report their consequences.
 pub fn compile(files: [SourceFile]) -> Schedule {
@@ -51,6 +59,10 @@ pub fn compile(files: [SourceFile]) -> Schedule {
 
   claim if succeeds {
     read_source(files) returns source and are_rows_of(result.rows, source.programs, source.season)
+  }
+
+  claim if succeeds and read_source(files) returns source {
+    has_fewest_each(result.rows, source.programs)
   }
 
   claim if read_source(files) returns source {
@@ -189,13 +201,17 @@ fn read_program(
 
 fn lower_programs(all: [Program], season: DateRange) -> List<Row> {
   proved require have_own_names(all)
-  claim if succeeds { are_rows_of(result, all, season) }
+  claim if succeeds {
+    are_rows_of(result, all, season) and has_fewest_each(result, all)
+  }
+
   claim fails == any program in all { program.phrase.has_trouble_in(season) }
 
   var rows = List<Row>(), errors = List<Report>()
   for at, program in all {
     invariant (errors.size > 0) == any done in all[..at] { done.phrase.has_trouble_in(season) }
     invariant if errors.is_empty() { are_rows_of(rows, all[..at], season) }
+    invariant if errors.is_empty() { has_fewest_each(rows, all[..at]) }
 
     own_rows = program.phrase.lower(season) catch troubled {
       for (day, trouble) in troubled.days {
@@ -205,46 +221,13 @@ fn lower_programs(all: [Program], season: DateRange) -> List<Row> {
       continue
     }
 
-    prove if errors.is_empty() { are_rows_of(rows + own_rows, all[..at + 1], season) } by {
-      one_more_program(rows, own_rows, all, at, season)
-    }
+    proof if errors.is_empty() { one_more_program(rows, own_rows, all, at, season) }
 
     rows.append(own_rows)
   }
 
   fail_if_any(errors)
   rows
-}
-
-// A program's rows add nothing under an earlier name, and the earlier rows have nothing under its.
-proof fn one_more_program(rows: [Row], more: [Row], all: [Program], at: Int, season: DateRange) {
-  require 0 <= at < all.size, have_own_names(all), are_rows_of(rows, all[..at], season)
-  require every row in more { row.phrase == all[at].phrase.name }
-  require every minute: Int {
-    more.count(row => row.has(minute))
-      == if all[at].phrase.describes(season, minute) { 1 } else { 0 }
-  }
-
-  claim are_rows_of(rows + more, all[..at + 1], season)
-
-  name = all[at].phrase.name
-  prove every row in rows { row.phrase != name }
-  prove every minute: Int { rows_airing(rows, name, minute) == 0 }
-  prove every minute: Int {
-    rows_airing(more, name, minute) == more.count(row => row.has(minute))
-  }
-
-  prove every done in all[..at] {
-    every minute: Int { rows_airing(more, done.phrase.name, minute) == 0 }
-  }
-
-  prove every program in all {
-    every minute: Int {
-      rows_airing(rows + more, program.phrase.name, minute)
-        == rows_airing(rows, program.phrase.name, minute)
-          + rows_airing(more, program.phrase.name, minute)
-    }
-  }
 }
 
 fn Program.warnings(self, season: DateRange) -> List<Report> {

@@ -93,6 +93,7 @@ pub fn Phrase.lower(self, season: DateRange) -> List<Row> {
     every row in result { row.phrase == @name }
   }
 
+  claim if succeeds { rows.are_fewest(result) }
   claim fails == @has_trouble_in(season)
 
   rows.fold(@name, pieces.split_at_midnight(MinuteSet.of(@expand(season))))

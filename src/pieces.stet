@@ -11,25 +11,44 @@ pub spec fn Piece.has(self, minute: Int) -> Bool {
   @hours.start <= minute - @day * minutes_per_day < @hours.stop
 }
 
-// The pieces are in order of time.
+pub spec fn are_in_order(pieces: [Piece]) -> Bool {
+  every later in 0..pieces.size {
+    every earlier in 0..later { pieces[earlier].stop() <= pieces[later].start() }
+  }
+}
+
+spec fn Piece.start(self) -> Int { @day * minutes_per_day + @hours.start }
+spec fn Piece.stop(self) -> Int { @day * minutes_per_day + @hours.stop }
+
 pub fn split_at_midnight(on_air: MinuteSet) -> List<Piece> {
+  claim are_in_order(result)
   claim every minute: Int {
     result.count(piece => piece.has(minute)) == if is_in(on_air.spans, minute) { 1 } else { 0 }
   }
 
   var pieces = List<Piece>()
-  for span in on_air.spans { pieces.append(split_span(span)) }
+  for at, span in on_air.spans {
+    invariant are_in_order(pieces)
+    invariant every piece in pieces { at > 0 and piece.stop() <= on_air.spans[at - 1].stop }
+
+    pieces.append(split_span(span))
+  }
 
   pieces
 }
 
 fn split_span(span: Span) -> List<Piece> {
+  claim are_in_order(result)
+  claim every piece in result { span.start <= piece.start() and piece.stop() <= span.stop }
   claim every minute: Int {
     result.count(piece => piece.has(minute)) == if span.has(minute) { 1 } else { 0 }
   }
 
   var pieces = List<Piece>(), start = span.start
   while start < span.stop {
+    invariant are_in_order(pieces)
+    invariant every piece in pieces { span.start <= piece.start() and piece.stop() <= start }
+
     day: Day = start.floor_div(minutes_per_day)
     stop = min(span.stop, midnight(day) + minutes_per_day)
     pieces.push(Piece {
