@@ -121,9 +121,7 @@ fn split_files(files: [SourceFile]) -> List<Statement> {
   claim if succeeds { result == files.flat_map(file => statements_of(file)) }
 
   var all = List<Statement>(), errors = List<Report>()
-  for at, file in files {
-    invariant if errors.is_empty() { all == files[..at].flat_map(done => statements_of(done)) }
-
+  for file in files {
     all.append(statements.split(file.name, file.text)) catch report { errors.push(report) }
   }
 
@@ -154,7 +152,6 @@ fn read_programs(take all: List<Statement>, definitions: Definitions) -> List<Pr
   var found = List<Program>(), names = Map<Text, Text>(), errors = List<Report>()
   for at, edit statement in all {
     invariant if errors.is_empty() { are_read_from(found, (old all)[..at]) }
-    invariant have_own_names(found)
     invariant every program in found { names.has(appearance(program.phrase.name)) }
 
     found.push(read_program(edit statement, edit names, definitions)) catch report {

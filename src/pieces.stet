@@ -28,7 +28,6 @@ pub fn split_at_midnight(on_air: MinuteSet) -> List<Piece> {
 
   var pieces = List<Piece>()
   for at, span in on_air.spans {
-    invariant are_in_order(pieces)
     invariant every piece in pieces { at > 0 and piece.stop() <= on_air.spans[at - 1].stop }
 
     pieces.append(split_span(span))
@@ -46,9 +45,6 @@ fn split_span(span: Span) -> List<Piece> {
 
   var pieces = List<Piece>(), start = span.start
   while start < span.stop {
-    invariant are_in_order(pieces)
-    invariant every piece in pieces { span.start <= piece.start() and piece.stop() <= start }
-
     day: Day = start.floor_div(minutes_per_day)
     stop = min(span.stop, midnight(day) + minutes_per_day)
     pieces.push(Piece {

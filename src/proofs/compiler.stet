@@ -26,16 +26,4 @@ proof fn one_more_program(rows: [Row], more: [Row], all: [Program], at: Int, sea
   prove every minute: Int {
     rows_airing(more, name, minute) == more.count(row => row.has(minute))
   }
-
-  prove every done in all[..at] {
-    every minute: Int { rows_airing(more, done.phrase.name, minute) == 0 }
-  }
-
-  prove every program in all {
-    every minute: Int {
-      rows_airing(rows + more, program.phrase.name, minute)
-        == rows_airing(rows, program.phrase.name, minute)
-          + rows_airing(more, program.phrase.name, minute)
-    }
-  }
 }

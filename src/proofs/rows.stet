@@ -45,9 +45,6 @@ proof fn no_fewer(rows: [Row], others: [Row]) {
   claim rows.size <= others.size
 
   prove every row in rows { is_aired(rows, row.hours, row.first) }
-  prove every row in rows {
-    any other in others { other.has_start_of(row) }
-  }
 
   prove every later in 0..rows.size {
     every earlier in 0..later {
@@ -78,13 +75,13 @@ proof fn starts_are_apart(rows: [Row], others: [Row], earlier: Int, later: Int, 
   if other.has_start_of(row) and other.has_start_of(rows[later]) {
     next = earlier + 1 + (rows[earlier + 1..].find_where(each => each.hours == row.hours) else 0)
     prove next <= later and is_next(rows, earlier, next)
-    prove rows[next].first <= rows[later].first
     prove every day: Day {
       if row.first <= day <= rows[next].first {
         other.runs_on(day) == is_aired(others, row.hours, day)
       }
     }
 
+    // Until the next row starts, both stand for their whole lists, and so they agree.
     prove every day: Day {
       if row.first <= day < rows[next].first { row.runs_on(day) == is_aired(rows, row.hours, day) }
     }
@@ -112,8 +109,5 @@ proof fn could_have_grown(row: Row, next: Row, other: Row) {
   prove every day in row.last + 1..next.first { not row.weekdays.has(weekday(day)) } by {
     in_first_week = row.first + (day - row.first) % 7
     prove weekday(in_first_week) == weekday(day)
-    prove if row.weekdays.has(weekday(day)) {
-      row.runs_on(in_first_week) and other.runs_on(in_first_week) and other.runs_on(day)
-    }
   }
 }
