@@ -100,3 +100,13 @@ test "a broadcast that a clock change stretches or shrinks gets a warning" {
     "in:1: 'a' of 2027-10-30 is 60 minutes longer, because the clocks change during it",
   ]
 }
+
+test "a single minute gets a warning too, on the only day of a season" {
+  text = """
+    season: 2027-06-01
+    zone Here: +00:01, +00:00 from 2027-06-01 12:00 UTC
+    program a: daily from 11:00 to 13:00 in Here
+    """
+  expect compile([SourceFile { name: "in", text }]).warnings.map(report => report.text())
+    == ["in:3: 'a' of 2027-06-01 is 1 minute longer, because the clocks change during it"]
+}

@@ -55,6 +55,21 @@ test "a warning doesn't hold back the rows" with scenarios {
   })
 }
 
+test "every file is compiled, and every name is printed in full" with scenarios {
+  names = ["N", "n", "Caf\u{e9}", "Новости, #1", "新闻", "Late  News", "Late ".repeat(40) + "News"]
+  with_tool(() => {
+    write_file("day", "season: 2027-01-08")
+    var command = "clocks day", stdout = "first       last        days     start  stop   program\n"
+    for at, name in names {
+      write_file("file{at}", "program \"{name}\": daily at noon for an hour in Berlin")
+      command += " file{at}"
+      stdout += "2027-01-08  2027-01-08  ....F..  11:00  12:00  {name}\n"
+    }
+
+    expect run_command(command) == CommandResult { stdout }
+  })
+}
+
 test "files that can't be read, and a bad command line" with scenarios {
   with_tool(() => {
     expect run_command("clocks x")

@@ -39,6 +39,18 @@ test "times in words" {
   expect read_time(each("midnight", "24:00")) == "24:00"
 }
 
+// The hours of the 24-hour clock that one to twelve stand for, among those that are accepted.
+fn hours_in(part: Str) -> List<Int> {
+  "one two three four five six seven eight nine ten eleven twelve".words()
+    .filter_map(number => read_time("{number} in the {part}").strip_suffix(":00")?.to_int())
+}
+
+test "every hour in words, in each part of the day" {
+  expect hours_in("morning") == [1, 2, 3, 4, 5, 6, 7, 8, 9, 10, 11]
+  expect hours_in("afternoon") == [13, 14, 15, 16, 17, 18, 12]
+  expect hours_in("evening") == [16, 17, 18, 19, 20, 21, 22, 23]
+}
+
 test "times that are wrong or unclear" {
   expect read_time(each("7", "7:30", "seven", "24:01", "12:60", "19:00 pm", "0 am", "+1:00"))
     .starts_with("expected a time")
