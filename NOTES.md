@@ -41,6 +41,8 @@ SPEC.md leaves these open. Each has the answer that the program gives today.
   time on the air.
 - Times that could mean two things are errors: a bare `7:30`, a start at `midnight`, a stop that
   equals its start, and `from 10:00 to 11:00 pm`.
+- The morning's hours are one to eleven, the afternoon's twelve to six, and the evening's four to
+  eleven.
 - An offset is less than 24 hours, and two clock changes can't be so close that the local times they
   skip or repeat overlap.
 - Errors come in stages: words, then the season, zones and dates, then phrases, and then times in

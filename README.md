@@ -83,32 +83,48 @@ and 03:00, here's what becomes of 02:30:
 | `cancel` | no broadcast that day | no broadcast that day |
 
 If the clocks change in the middle of a broadcast, `for` keeps its length. `from … to` keeps its
-times, and you get a warning that it's shorter or longer.
+times, and you get a warning that it's shorter or longer, unless a treatment has decided its start
+or its stop that day.
 
 ## What's proved, and what's tested
 
-These are proved for every phrase and table of clock changes, once they've been read:
+The proofs start from the season, the zones and the phrases as they've been read, and end with the
+rows that go into the table. They cover every run that doesn't panic. Any overflow or index that
+isn't proved safe is checked at run time.
 
-- Each minute of a program's broadcasts is in exactly one of its rows, and no other minute is in
-  any. A row is read as a transmitter would, by universal dates and weekdays, so this covers the
-  split at midnight and the shift of weekday.
-- Each row has its program's name.
+These are proved:
+
+- Every `program` statement of every file that's compiled becomes one program, and no two have the
+  same name.
+- Each minute of a program's broadcasts is in exactly one row with its name, and no other minute is
+  in any. No row has any other name. A row is read as a transmitter would, by universal dates and
+  weekdays, so this covers the split at midnight and the shift of weekday.
+- A program is due on just those days of the season that have one of its weekdays, aren't listed
+  after `except on`, and are listed after `only on` if it has that clause.
 - A broadcast starts when the listeners' clocks show its time, unless they skip that time.
 - A broadcast whose times aren't skipped or repeated goes out once. It lasts its length, or exactly
   as long as the clocks are between its start and its stop. It's only refused at the edges of the
   years 0000 to 9999.
-- A program gets no rows if a start, or the last minute before a written stop, is skipped or
-  repeated and has no treatment.
-- The command prints rows only after a compilation has succeeded.
+- Each treatment does what the table above says, and moves only an end that's in doubt. Only
+  `cancel` drops a broadcast, and only `use both clocks` doubles one.
+- If one broadcast that's due has a start, or a last minute before a written stop, that's skipped or
+  repeated and has no treatment, no program gets any rows. Otherwise a source that has been read is
+  only refused if a treatment leaves a broadcast no time, or one falls outside those years.
+- A program's rows with the same hours don't overlap in their dates, and no shorter list of such
+  rows has the same hours on the same days.
+- The command prints rows only after a compilation has succeeded. Its table is made from all the
+  compiled rows and no others, and has been printed if it then exits with 0.
 
 These are only tested:
 
-- Reading the source, choosing the days that a program is due, gathering all the programs' rows and
-  errors, and printing them.
-- What each treatment does, and the warnings.
-- That a program's rows with the same hours are as few as they can be without their dates
-  overlapping. That's compared with an exhaustive search.
+- Reading the files, cutting them into statements, and turning words into times, lengths, weekdays,
+  dates, zones and treatments. That includes refusing `if skipped use both clocks`.
+- Refusing names that look the same.
+- How a row is written in the table, and the order of the rows.
+- That broadcasts which touch are joined, and that a row's first and last dates are on the air.
+- Which errors and warnings are listed, with their lines, dates and words.
 
-The tests compare the printed rows with a minute-by-minute model, and with Python's zoneinfo for a
-year of every real zone. The built program is also run on a season of 10,000 years, and on 50,000
-programs. Any overflow or index that isn't proved safe is checked at run time.
+The tests draw sources of up to three programs in two zones, and compare the printed rows, the
+warnings and the reports of times in doubt with a minute-by-minute model. The number of rows is
+compared with an exhaustive search. The built program is compared with Python's zoneinfo for a year
+of every real zone, and is run on a season of 10,000 years and on 50,000 programs.
