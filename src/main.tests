@@ -87,3 +87,13 @@ test "a reader that goes away ends the tool quietly" with scenarios {
     expect process.wait_for_exit(1m) == 141
   })
 }
+
+test "a comment doesn't swallow a file whose lines end in CR" with scenarios {
+  with_tool(() => {
+    write_file("more", "# Added in May\rprogram Extra: daily at noon for an hour in Berlin\r")
+    expect run_command("clocks summer more") == CommandResult {
+      exit_code: 1,
+      stderr: "more:1: this line has a line break that isn't LF or CR LF\n",
+    }
+  })
+}
