@@ -31,3 +31,48 @@ test "keywords ignore case and are never in quotes, and a report has its word's 
   expect statement.name("a name") == "daily"
   expect statement.expected("days").text() == "in:2: expected days, but the statement ends"
 }
+
+// All that Unicode counts as the end of a line, and so all that an editor may show as one.
+table LineEnd         | text: Str {
+  lf                  | "\n"
+  cr_lf               | "\r\n"
+  cr                  | "\r"
+  vertical_tab        | "\u{b}"
+  form_feed           | "\u{c}"
+  next_line           | "\u{85}"
+  line_separator      | "\u{2028}"
+  paragraph_separator | "\u{2029}"
+}
+
+type Content = blank | margin_word | indented_word
+data Line { content: Content, has_comment: Bool, end: LineEnd }
+type FewLines = List<Line> where it.size <= 6
+
+test "the statements are those that an editor shows, or else the file is refused" (
+  lines: FewLines,
+) {
+  var text = "first\n", expected: List<Text> = ["first"]
+  for at, line in lines {
+    match line.content {
+      :blank => {}
+      :margin_word => {
+        text += "w{at}"
+        expected.push("w{at}")
+      }
+      :indented_word => {
+        text += "  w{at}"
+        expected[expected.size - 1] += "|w{at}"
+      }
+    }
+
+    if line.has_comment { text += "# note" }
+    text += line.end.text
+  }
+
+  _ = split("in", text) catch _ {
+    expect lines.any(line => line.end is not :lf | :cr_lf)
+    return
+  }
+
+  expect shown(text) == expected
+}
