@@ -45,5 +45,7 @@ SPEC.md leaves these open. Each has the answer that the program gives today.
   eleven.
 - An offset is less than 24 hours, and two clock changes can't be so close that the local times they
   skip or repeat overlap.
+- Lines end in LF or CR LF. Any other line break, such as a lone CR, is an error if text follows it
+  on the same line, even in a comment.
 - Errors come in stages: words, then the season, zones and dates, then phrases, and then times in
   doubt. A stage's errors hide those of the later ones.

@@ -1,5 +1,6 @@
 // Cuts a source file into statements, and lets a parser step through each one's words.
 import scan
+import unicode
 import ./names
 
 pub data Place { file: Text, line: Int }
@@ -20,6 +21,10 @@ pub fn split(file: Str, text: Str) -> List<Statement> {
   var statements = List<Statement>()
   for index, line in text.trim_prefix("\u{feff}").lines() {
     place = Place { file, line: index + 1 }
+    if hides_a_line(line) {
+      fail Report { place, message: "this line has a line break that isn't LF or CR LF" }
+    }
+
     words = words_of(line, place)
     if words.is_empty() { continue }
 
@@ -36,6 +41,17 @@ pub fn split(file: Str, text: Str) -> List<Statement> {
   }
 
   statements
+}
+
+// Editors disagree on whether anything but LF and CR LF ends a line. So it would be a guess whether
+// the text after another kind of break is indented, or is still in a comment.
+fn hides_a_line(line: Str) -> Bool {
+  (_, rest) = unicode.split_prefix_where(line, char => not is_line_break(char))
+  not unicode.trim(rest).is_empty()
+}
+
+fn is_line_break(char: Char) -> Bool {
+  char is '\r' | '\u{b}' | '\u{c}' | '\u{85}' | '\u{2028}' | '\u{2029}'
 }
 
 fn is_indented(line: Str) -> Bool { scan.new(line).peek() is some(first) and first.is_space() }

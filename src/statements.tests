@@ -15,6 +15,10 @@ test "indented lines continue a statement, past blank lines and comments" {
   expect shown("\u{feff}a\r\n\r\n# note\r\n\tb\r\n  c\r\nd") == ["a|b|c", "d"]
 }
 
+test "an unusual line break does no harm if nothing follows it on its line" {
+  expect shown("a # note\r\r\n\u{c}\nb\u{2028} \nc\r") == ["a", "b", "c"]
+}
+
 test "lines that can't be cut into words" {
   expect shown("a\nb \"c") == ["in:2: a quote isn't closed"]
   expect shown("a\u{1b}[2J") == ["in:1: this line has a control character"]
