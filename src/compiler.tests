@@ -110,3 +110,12 @@ test "a single minute gets a warning too, on the only day of a season" {
   expect compile([SourceFile { name: "in", text }]).warnings.map(report => report.text())
     == ["in:3: 'a' of 2027-06-01 is 1 minute longer, because the clocks change during it"]
 }
+
+test "a second list of holidays isn't ignored because its accent was typed another way" {
+  expect errors_of("""
+    dates F\u{ea}tes: 2027-05-01
+    dates Fe\u{302}tes: 2027-07-14
+    program a: daily at noon for an hour in Berlin, except on F\u{ea}tes
+    """)
+    == ["in:2: there are already dates named 'Fe\u{302}tes'"]
+}
