@@ -29,9 +29,10 @@ SPEC.md leaves these open. Each has the answer that the program gives today.
 - Broadcasts of one program that touch or overlap become one stretch on the air.
 - Rows follow the order of the programs in the source, and then of their first minutes.
 - A row's first and last dates are days on which it's on the air.
-- No two zones may have the same name, and nor may two lists of dates.
-- No two programs may have names that differ only in spacing, in invisible characters or in how an
-  accent was typed. Letters that look alike, such as a Latin and a Cyrillic A, count as different.
+- No two programs may have the same name, and nor may two zones or two lists of dates.
+- Names are the same if they differ only in spacing, in invisible characters or in how an accent was
+  typed, so a phrase finds a zone or a list by any of those spellings.
+- Letters that look alike, such as a Latin and a Cyrillic A, count as different.
 - A name has to have a visible character.
 - A program that's never due in the season has no rows, and isn't an error.
 - `except on` wins over `only on`, and `only on` never adds a day that the weekdays or the season

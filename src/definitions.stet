@@ -1,16 +1,24 @@
 // Reads the statements that programs refer to: the season, the zones and the lists of dates.
 import ./clocks { Zone }
+import ./names { appearance }
 import ./phrases { DateRange }
 import ./statements { Statement }
 import ./values
 
+// The maps go by the appearance of a name, and are private so that none is looked up by its bytes.
 pub type Definitions {
   pub readonly season: DateRange? = none,
-  pub readonly zones: Map<Text, Frozen<Zone>> = Map(),
-  pub readonly date_lists: Map<Text, List<DateRange>> = Map(),
+  zones: Map<Text, Frozen<Zone>> = Map(),
+  date_lists: Map<Text, List<DateRange>> = Map(),
 }
 
 pub fn Definitions.new() -> Definitions { Definitions {} }
+
+pub fn Definitions.zone(self, name: Str) -> Frozen<Zone>? { @zones.get(appearance(name)) }
+
+pub fn Definitions.dates(self, name: Str) -> read List<DateRange>? {
+  @date_lists.get(appearance(name))
+}
 
 pub fn Definitions.add(edit self, edit statement: Statement) {
   if statement.eat("season") {
@@ -37,7 +45,7 @@ fn Definitions.add_season(edit self, edit statement: Statement) {
 //   +02:00 from 2027-03-28 01:00 UTC
 fn Definitions.add_zone(edit self, edit statement: Statement) {
   name = statement.name("a name for the zone")
-  if @zones.has(name) {
+  if @zone(name) is not none {
     fail statement.refusal("there's already a zone named '{name}'")
   }
 
@@ -49,7 +57,7 @@ fn Definitions.add_zone(edit self, edit statement: Statement) {
     add_change(edit zone, edit statement)
   }
 
-  @zones[name] = Frozen.of(zone)
+  @zones[appearance(name)] = Frozen.of(zone)
 }
 
 fn add_change(edit zone: Zone, edit statement: Statement) {
@@ -68,7 +76,7 @@ fn add_change(edit zone: Zone, edit statement: Statement) {
 // dates holidays: 2027-05-01, 2027-12-24 to 2027-12-26
 fn Definitions.add_dates(edit self, edit statement: Statement) {
   name = statement.name("a name for the dates")
-  if @date_lists.has(name) {
+  if @dates(name) is not none {
     fail statement.refusal("there are already dates named '{name}'")
   }
 
@@ -81,5 +89,5 @@ fn Definitions.add_dates(edit self, edit statement: Statement) {
     _ = values.eat_separator(edit statement)
   }
 
-  @date_lists[name] = ranges
+  @date_lists[appearance(name)] = ranges
 }

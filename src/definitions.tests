@@ -19,8 +19,8 @@ test "a table of clock changes" {
       +01:00 from 2027-10-31 01:00 UTC
     zone "St John's": -03:30
     """)
-  expect definitions.zones.get("Berlin") == Frozen.of(berlin())
-  expect definitions.zones.get("St John's") == Frozen.of(Zone(-210))
+  expect definitions.zone("Berlin") == Frozen.of(berlin())
+  expect definitions.zone("St John's") == Frozen.of(Zone(-210))
 }
 
 test "a season and lists of dates" {

@@ -52,7 +52,7 @@ fn read_slot(edit statement: Statement, definitions: Definitions) -> Slot {
   (start, ending) = read_hours(edit statement)
   if not statement.eat("in") { fail statement.expected("'in' and the listeners' zone") }
   name = statement.name("the name of a zone")
-  zone = definitions.zones.get(name) else fail statement.refusal("there's no zone named '{name}'")
+  zone = definitions.zone(name) else fail statement.refusal("there's no zone named '{name}'")
   Slot { zone, start, ending }
 }
 
@@ -97,7 +97,7 @@ fn read_dates(edit statement: Statement, definitions: Definitions) -> Dates {
       ranges.push(values.range_from(edit statement, first))
     } else {
       name = statement.name("a date or the name of some dates")
-      named = definitions.date_lists.get(name)
+      named = definitions.dates(name)
         else fail statement.refusal("'{name}' is neither a date nor the name of some dates")
       ranges.extend(named)
     }
