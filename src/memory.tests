@@ -1,0 +1,30 @@
+// What a source defines once is held once, however often it's named.
+import tasks
+import ./calendar { date_text }
+import ./compiler { SourceFile }
+
+const count = 1000
+
+// Every other day from the start of 1970, so that no two can be joined.
+fn many_dates() -> List<Text> { List.filled_by(count, at => date_text(at * 2)) }
+
+fn many_programs(rest: Str) -> Text {
+  List.filled_by(count, at => "program p{at}: daily at noon for an hour {rest}").join("\n")
+}
+
+// The test fails if compiling takes more memory than is in proportion to the source.
+fn count_rows(programs: Str) -> Int {
+  text = """
+    season: 1970-01-01 to 1970-01-02
+    zone Here: +00:00
+    dates many: {many_dates().join(", ")}
+    {programs}
+    """
+  tasks.isolated(limits: tasks.Limits { memory: text.size * 100 }, () => {
+    compiler.compile([SourceFile { name: "in", text }]).rows.size
+  })
+}
+
+test "many programs can share a long list of holidays" {
+  expect count_rows(many_programs("in Here except on many")) == count
+}
