@@ -28,3 +28,18 @@ fn count_rows(programs: Str) -> Int {
 test "many programs can share a long list of holidays" {
   expect count_rows(many_programs("in Here except on many")) == count
 }
+
+test "any long definition can be named by many programs, or many times by one" {
+  changes = many_dates().map(date => "+00:00 from {date} 00:00 UTC")
+  (start, mention) = each(
+    ("in Changing", ""),
+    ("in Here except on many", ", many"),
+    ("in Here only on many", ", many"),
+    ("in Here except on 1970-01-09 and many", ", 1970-01-09 and many"),
+  )
+  (programs, program_count) = each(
+    (many_programs(start), count),
+    ("program p: daily at noon for an hour {start}{mention.repeat(count)}", 1),
+  )
+  expect count_rows("zone Changing: +00:00, {changes.join(", ")}\n{programs}") == program_count
+}
