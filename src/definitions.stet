@@ -1,7 +1,7 @@
 // Reads the statements that programs refer to: the season, the zones and the lists of dates.
 import ./clocks { Zone }
 import ./names { appearance }
-import ./phrases { DateRange }
+import ./phrases { DateRange, Dates }
 import ./statements { Statement }
 import ./values
 
@@ -9,16 +9,14 @@ import ./values
 pub type Definitions {
   pub readonly season: DateRange? = none,
   zones: Map<Text, Frozen<Zone>> = Map(),
-  date_lists: Map<Text, List<DateRange>> = Map(),
+  date_lists: Map<Text, Frozen<Dates>> = Map(),
 }
 
 pub fn Definitions.new() -> Definitions { Definitions {} }
 
 pub fn Definitions.zone(self, name: Str) -> Frozen<Zone>? { @zones.get(appearance(name)) }
 
-pub fn Definitions.dates(self, name: Str) -> read List<DateRange>? {
-  @date_lists.get(appearance(name))
-}
+pub fn Definitions.dates(self, name: Str) -> Frozen<Dates>? { @date_lists.get(appearance(name)) }
 
 pub fn Definitions.add(edit self, edit statement: Statement) {
   if statement.eat("season") {
@@ -89,5 +87,5 @@ fn Definitions.add_dates(edit self, edit statement: Statement) {
     _ = values.eat_separator(edit statement)
   }
 
-  @date_lists[appearance(name)] = ranges
+  @date_lists[appearance(name)] = Frozen.of(Dates.of(ranges))
 }

@@ -1,3 +1,4 @@
+import ./calendar { date_text, first_day, last_day }
 import ./helpers { berlin, date }
 import ./statements
 
@@ -10,6 +11,16 @@ fn define(text: Str) -> Definitions {
 fn report_of(text: Str) -> Text? {
   _ = define(text) catch report { return report.text() }
   none
+}
+
+fn Definitions.dates_of(self, name: Str) -> List<Text> {
+  dates = @dates(name) else panic("the list is missing")
+  var found = List<Text>()
+  for day in first_day..=last_day {
+    if dates.has(day) { found.push(date_text(day)) }
+  }
+
+  found
 }
 
 test "a table of clock changes" {
@@ -28,11 +39,8 @@ test "a season and lists of dates" {
     "season: 2027-03-28 to 2027-10-30\ndates off: 2027-12-24 to 2027-12-26, 2027-05-01\ndates spare:"
   )
   expect definitions.season == DateRange { first: date("2027-03-28"), last: date("2027-10-30") }
-  expect definitions.date_lists["off"] == [
-    DateRange { first: date("2027-12-24"), last: date("2027-12-26") },
-    DateRange { first: date("2027-05-01"), last: date("2027-05-01") },
-  ]
-  expect definitions.date_lists["spare"] == []
+  expect definitions.dates_of("off") == ["2027-05-01", "2027-12-24", "2027-12-25", "2027-12-26"]
+  expect definitions.dates_of("spare") == []
 }
 
 test "nothing is defined twice" {

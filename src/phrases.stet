@@ -15,7 +15,7 @@ fn DateRange.span(self) -> Span {
   Span { start: midnight(@first), stop: midnight(@last) + calendar.minutes_per_day }
 }
 
-// The dates that a clause lists. The ranges may come in any order, and may overlap.
+// A list of dates. The ranges may come in any order, and may overlap.
 pub type Dates { listed: ProofOnly<List<DateRange>>, minutes: MinuteSet }
   claim every day: Day {
     is_in(@minutes.spans, midnight(day)) == is_listed(@listed, day)
@@ -37,19 +37,32 @@ pub fn Dates.has(self, day: Day) -> Bool {
   @minutes.has(midnight(day))
 }
 
+// The lists after `except on` or `only on`. A named one is shared by all the phrases that name it.
+pub data DateLists { lists: List<Frozen<Dates>> = [] }
+
+spec fn DateLists.includes(self, day: Int) -> Bool {
+  any dates in @lists { is_listed(dates.listed, day) }
+}
+
+pub fn DateLists.has(self, day: Day) -> Bool {
+  claim result == @includes(day)
+
+  @lists.any(dates => dates.has(day))
+}
+
 // Its weekdays and dates are the listeners', and go by the day on which a broadcast starts.
 pub data Phrase {
   name: Text,
   weekdays: Weekdays,
   slot: Slot,
-  only_on: Dates? = none,
-  except_on: Dates,
+  only_on: DateLists? = none,
+  except_on: DateLists = DateLists {},
 }
 
 // What the weekdays, `except on` and `only on` mean. Each of them can only take days away.
 pub spec fn Phrase.asks_for(self, day: Day) -> Bool {
-  if is_listed(@except_on.listed, day) { return false }
-  if @only_on is some(dates) and not is_listed(dates.listed, day) { return false }
+  if @except_on.includes(day) { return false }
+  if @only_on is some(dates) and not dates.includes(day) { return false }
   @weekdays.included[time.Date.from_day_number(day).weekday() - 1]
 }
 

@@ -4,12 +4,13 @@ import ./helpers { berlin, date, time_of_day }
 
 fn dates(first: Str, last: Str) -> DateRange { DateRange { first: date(first), last: date(last) } }
 
+fn clause(range: DateRange) -> DateLists { DateLists { lists: [Frozen.of(Dates.of([range]))] } }
+
 fn hour_on_weekdays(take zone: Zone, start: Str) -> Phrase {
   Phrase {
     name: "news",
     weekdays: Weekdays.of([0, 1, 2, 3, 4]),
     slot: Slot { zone: Frozen.of(zone), start: time_of_day(start), ending: :after(60) },
-    except_on: Dates.of([]),
   }
 }
 
@@ -41,8 +42,8 @@ test "each half of a split broadcast has its own weekdays" {
 test "dates are the listeners', and an exception wins" {
   phrase = Phrase {
     ..hour_on_weekdays(Zone(-300), "20:00"),
-    only_on: Dates.of([dates("2027-03-01", "2027-03-19")]),
-    except_on: Dates.of([dates("2027-03-10", "2027-03-10")]),
+    only_on: clause(dates("2027-03-01", "2027-03-19")),
+    except_on: clause(dates("2027-03-10", "2027-03-10")),
   }
 
   expect phrase.in_march()

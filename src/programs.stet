@@ -2,7 +2,7 @@
 import ./calendar
 import ./clocks { DoubtKind }
 import ./definitions { Definitions }
-import ./phrases { DateRange, Dates, Phrase }
+import ./phrases { DateLists, DateRange, Dates, Phrase }
 import ./slots { Ending, Slot, StartTime, Treatment }
 import ./statements { Statement }
 import ./values
@@ -20,7 +20,7 @@ pub fn read_phrase(edit statement: Statement, name: Str, definitions: Definition
 
   weekdays = values.weekdays(edit statement)
   slot = read_slot(edit statement, definitions)
-  var phrase = Phrase { name, weekdays, slot, except_on: Dates.of([]) }, seen = List<Clause>()
+  var phrase = Phrase { name, weekdays, slot }, seen = List<Clause>()
 
   while not statement.is_at_end() {
     _ = values.eat_separator(edit statement)
@@ -90,8 +90,8 @@ fn read_start(edit statement: Statement) -> values.WrittenTime {
 }
 
 // Reads dates, ranges and the names of lists, as far as the next clause.
-fn read_dates(edit statement: Statement, definitions: Definitions) -> Dates {
-  var ranges = List<DateRange>()
+fn read_dates(edit statement: Statement, definitions: Definitions) -> DateLists {
+  var ranges = List<DateRange>(), lists = List<Frozen<Dates>>()
   loop {
     if statement.eat_parsed(calendar.parse_date) is some(first) {
       ranges.push(values.range_from(edit statement, first))
@@ -99,11 +99,12 @@ fn read_dates(edit statement: Statement, definitions: Definitions) -> Dates {
       name = statement.name("a date or the name of some dates")
       named = definitions.dates(name)
         else fail statement.refusal("'{name}' is neither a date nor the name of some dates")
-      ranges.extend(named)
+      lists.push(named)
     }
 
     if not values.eat_separator(edit statement) or next_clause(statement) is not none {
-      return Dates.of(ranges)
+      lists.push(Frozen.of(Dates.of(ranges)))
+      return DateLists { lists }
     }
   }
 }

@@ -3,11 +3,18 @@ import ./statements
 
 fn phrase_of(text: Str) -> Phrase {
   var definitions = Definitions()
-  var all = statements.split("in", "zone Here: +01:00\ndates off: 2027-05-01, 2027-05-03\nx {text}")
-  definitions.add(edit all[0])
-  definitions.add(edit all[1])
-  name = all[2].name("a name")
-  read_phrase(edit all[2], name, definitions)
+  var all = statements.split(
+    "in",
+    """
+      zone Here: +01:00
+      dates off: 2027-05-01, 2027-05-03
+      dates repairs: 2027-05-03 to 2027-05-05
+      x {text}
+      """,
+  )
+  for edit statement in all[..3] { definitions.add(edit statement) }
+  name = all[3].name("a name")
+  read_phrase(edit all[3], name, definitions)
 }
 
 fn message_of(text: Str) -> Text {
@@ -15,7 +22,7 @@ fn message_of(text: Str) -> Text {
   "accepted"
 }
 
-fn days_of_may(dates: Dates) -> List<Int> {
+fn days_of_may(dates: DateLists) -> List<Int> {
   List.filled_by(31, index => index + 1).filter(day => dates.has(date("2027-04-30") + day))
 }
 
@@ -40,6 +47,11 @@ test "clauses may come in any order" {
   expect days_of_may(phrase.except_on) == [1, 3, 10, 11, 20]
   expect phrase.only_on is some(dates) and days_of_may(dates) == [1, 3]
   expect phrase.slot.if_skipped == :cancel and phrase.slot.if_repeated == :both_clocks
+}
+
+test "a clause has the dates of all its lists" {
+  items = each("off, repairs, 2027-05-20", "2027-05-20, repairs, off and repairs")
+  expect days_of_may(phrase_of("{daily} except on {items}").except_on) == [1, 3, 4, 5, 20]
 }
 
 test "names have to be defined" {
