@@ -94,8 +94,8 @@ isn't proved safe is checked at run time.
 
 These are proved:
 
-- Every `program` statement of every file that's compiled becomes one program, and no two have the
-  same name.
+- Once the files have been cut into statements, every `program` statement becomes one program, and
+  no two have the same name.
 - Each minute of a program's broadcasts is in exactly one row with its name, and no other minute is
   in any. No row has any other name. A row is read as a transmitter would, by universal dates and
   weekdays, so this covers the split at midnight and the shift of weekday.
@@ -112,8 +112,10 @@ These are proved:
   only refused if a treatment leaves a broadcast no time, or one falls outside those years.
 - A program's rows with the same hours don't overlap in their dates, and no shorter list of such
   rows has the same hours on the same days.
-- The command prints rows only after a compilation has succeeded. Its table is made from all the
-  compiled rows and no others, and has been printed if it then exits with 0.
+- The command compiles as many files as were named, unless its command line is refused, it's asked
+  for help or a file can't be read.
+- It prints rows just when that compilation succeeds, and its table is made from all the compiled
+  rows and no others. Apart from help, it exits with 0 just when that table has been printed.
 
 These are only tested:
 

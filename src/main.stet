@@ -27,11 +27,23 @@ fn main() -> u8 {
   claim before io.with_stdout(_) { compiler.compile returned _ }
   claim never uses Stdout except [print_table, cli.read, cli.report]
 
+  // It compiles as many files as were named.
+  claim before compiler.compile(sources) {
+    last cli.read<Options> returned named and sources.size == named.files.size
+  }
+
   // What it prints is the table of all the rows that were compiled.
   claim before print_table(rows) {
     last compiler.compile returned compiled and rows == compiled.rows
   }
 
+  // It doesn't give up without cause, and exits with 0 once the table is out.
+  claim compiler.compile called or cli.report called or read_source failed
+  claim after compiler.compile(_) returned _ { print_table called }
+  claim if print_table returned _ { result == 0 }
+
+  // Exit code 0 never hides an error. It means that there's a table, unless help was asked for.
+  claim if result == 0 { print_table returned _ or cli.report returned 0 }
   claim if result == 0 {
     after compiler.compile(_) returned _ { print_table returned _ }
   }
