@@ -8,7 +8,26 @@ SPEC.md leaves these open. Each has the answer that the program gives today.
   lie outside the season.
 - **Should a clock change in the middle of a broadcast stop the compilation?** It doesn't, since
   neither the start nor the stop is in doubt. `from 01:00 to 04:00` follows the clock, with a warning
-  that it's shorter or longer that night. `at 01:00 for 3 hours` keeps its length.
+  that it's shorter or longer that night. `at 01:00 for 3 hours` keeps its length, with no warning.
+- **Should there be a warning whenever a broadcast's length changes?** There's none on a day when a
+  treatment decides one of its ends, so `from 02:30 to 03:31` by the old clock can quietly last one
+  minute. A second change during that broadcast isn't reported either, and nor are two that cancel
+  out. The alternative is a warning for every change that a broadcast touches.
+- **Is it the written stop that can be in doubt, or the minute before it?** The minute before. Where
+  the clocks move between 02:00 and 03:00, `from 01:00 to 02:00` is never reported. `from 01:00 to
+  03:00` is, and by the old clock it runs to 04:00 in spring, over a program that starts at 03:00.
+  The alternative is to look up the stop itself, which would report the first and not the second.
+- **What should `use both clocks` do if only one end is repeated?** It gives one unbroken broadcast,
+  so `from 01:00 to 02:30` is also on the air from the first 02:30 until the clocks go back. The
+  alternative is to go off the air whenever the clocks are outside its hours.
+- **Should a table of clock changes say how long it's good for?** It doesn't, and its last offset
+  holds forever. So the summer of 2028 with the table for 2027 is an hour out, with no message. The
+  alternative is a last date for each zone, and an error for a season that passes it.
+- **Should a program with no rows get a warning?** It gets none, and isn't an error, so a wrong year
+  after `only on` quietly takes it off the air.
+- **Should names that only look alike in some fonts be refused?** They aren't. A Latin and a Cyrillic
+  A count as different, and a blank Braille cell counts as visible. Refusing them takes Unicode's
+  table of confusable characters, and would refuse some honest names in two scripts.
 - **May two programs be on the air at once?** Yes. A service has several transmitters, and the source
   doesn't say which one carries what.
 - **Do the transmitters take 24:00 as a stop?** It's assumed that they do. 23:59 would lose a minute.
@@ -19,8 +38,8 @@ SPEC.md leaves these open. Each has the answer that the program gives today.
 3. No row runs past midnight, and a broadcast that lands on another day in universal time is listed
    under that day's date and weekday.
 4. Listeners hear a program start when their own clocks show its time, all season.
-5. A start or a stop that a clock change skips or repeats is never guessed at. Either the phrase says
-   how to treat it, or it's reported and there are no rows.
+5. A start, or the last minute before a written stop, that a clock change skips or repeats is never
+   guessed at. Either the phrase says how to treat it, or it's reported and there are no rows.
 6. Each row names the phrase that it came from.
 7. The list is short: a program's rows with the same hours are as few as they can be without their
    date ranges overlapping.
@@ -32,9 +51,9 @@ SPEC.md leaves these open. Each has the answer that the program gives today.
 - No two programs may have the same name, and nor may two zones or two lists of dates.
 - Names are the same if they differ only in spacing, in invisible characters or in how an accent was
   typed, so a phrase finds a zone or a list by any of those spellings.
-- Letters that look alike, such as a Latin and a Cyrillic A, count as different.
 - A name has to have a visible character.
-- A program that's never due in the season has no rows, and isn't an error.
+- After `except on` or `only on`, a date is a date even if a list has it as its name. In quotes, it's
+  the list.
 - `except on` wins over `only on`, and `only on` never adds a day that the weekdays or the season
   leave out.
 - `weekdays` is Monday to Friday in every zone.

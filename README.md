@@ -42,7 +42,8 @@ from its start up to its stop. Friday evening in New York has become Saturday, a
 at midnight.
 
 The exit code is 1 if the source has errors, which are listed by file and line, 2 if the command
-line is wrong or a file can't be read, and 3 if the rows couldn't be written.
+line is wrong or a file can't be read, and 3 if the rows couldn't be written. It's 141, with no
+message, if they go to a pipe whose reader has gone.
 
 ## The source
 
@@ -121,10 +122,11 @@ These are only tested:
 
 - Reading the files, cutting them into statements, and turning words into times, lengths, weekdays,
   dates, zones and treatments. That includes refusing `if skipped use both clocks`.
-- Refusing names that look the same.
+- That names which look the same count as one.
 - How a row is written in the table, and the order of the rows.
 - That broadcasts which touch are joined, and that a row's first and last dates are on the air.
 - Which errors and warnings are listed, with their lines, dates and words.
+- That naming a zone or a list of dates many times doesn't multiply its memory.
 
 The tests draw sources of up to three programs in two zones, and compare the printed rows, the
 warnings and the reports of times in doubt with a minute-by-minute model. The number of rows is
