@@ -1,36 +1,11 @@
 # Notes
 
 ## Open questions
-SPEC.md leaves these open. Each has the answer that the program gives today.
+SPEC.md leaves this open. It has the answer that the program gives today.
 
-- **Is a season in the listeners' dates or in universal ones?** The listeners'. A broadcast belongs
-  to the date on which it starts for them, and is never cut at a season's edge, so a row's dates can
-  lie outside the season.
-- **Should a clock change in the middle of a broadcast stop the compilation?** It doesn't, since
-  neither the start nor the stop is in doubt. `from 01:00 to 04:00` follows the clock, with a warning
-  that it's shorter or longer that night. `at 01:00 for 3 hours` keeps its length, with no warning.
-- **Should there be a warning whenever a broadcast's length changes?** There's none on a day when a
-  treatment decides one of its ends, so `from 02:30 to 03:31` by the old clock can quietly last one
-  minute. A second change during that broadcast isn't reported either, and nor are two that cancel
-  out. The alternative is a warning for every change that a broadcast touches.
-- **Is it the written stop that can be in doubt, or the minute before it?** The minute before. Where
-  the clocks move between 02:00 and 03:00, `from 01:00 to 02:00` is never reported. `from 01:00 to
-  03:00` is, and by the old clock it runs to 04:00 in spring, over a program that starts at 03:00.
-  The alternative is to look up the stop itself, which would report the first and not the second.
-- **What should `use both clocks` do if only one end is repeated?** It gives one unbroken broadcast,
-  so `from 01:00 to 02:30` is also on the air from the first 02:30 until the clocks go back. The
-  alternative is to go off the air whenever the clocks are outside its hours.
 - **Should a table of clock changes say how long it's good for?** It doesn't, and its last offset
   holds forever. So the summer of 2028 with the table for 2027 is an hour out, with no message. The
   alternative is a last date for each zone, and an error for a season that passes it.
-- **Should a program with no rows get a warning?** It gets none, and isn't an error, so a wrong year
-  after `only on` quietly takes it off the air.
-- **Should names that only look alike in some fonts be refused?** They aren't. A Latin and a Cyrillic
-  A count as different, and a blank Braille cell counts as visible. Refusing them takes Unicode's
-  table of confusable characters, and would refuse some honest names in two scripts.
-- **May two programs be on the air at once?** Yes. A service has several transmitters, and the source
-  doesn't say which one carries what.
-- **Do the transmitters take 24:00 as a stop?** It's assumed that they do. 23:59 would lose a minute.
 
 ## Rules that must always hold
 1. The rows put a program on the air in exactly the minutes that its phrase describes.
@@ -43,15 +18,32 @@ SPEC.md leaves these open. Each has the answer that the program gives today.
 6. Each row names the phrase that it came from.
 7. The list is short: a program's rows with the same hours are as few as they can be without their
    date ranges overlapping.
+8. When there's a table, every program has either a row or the warning that it has none.
+9. A source that compiled before a change to the program, and still does, has the same rows.
 
 ## Other rules
+- A season is in the listeners' dates. A broadcast belongs to the date on which it starts for them,
+  and is never cut at a season's edge, so a row's dates can lie outside the season.
+- A clock change in the middle of a broadcast doesn't stop the compilation.
+- It's the minute before a written stop that can be in doubt. Where the clocks move between 02:00
+  and 03:00, `from 01:00 to 02:00` is never in doubt, and `from 01:00 to 03:00` is.
+- `use both clocks` with only one end repeated gives one unbroken broadcast.
+- Every `from … to` broadcast whose real length isn't its written one gets a warning, whether or not
+  a treatment decided an end. With `use both clocks`, each of the two is judged before they're
+  joined, and the same warning isn't given twice. A canceled broadcast gets none.
+- A program with no rows gets one warning at its line, whatever the cause.
+- Warnings follow the order of the programs, and then of their dates.
+- Warnings change neither the rows nor the exit code, even if they can't be written.
+- Two programs may be on the air at once.
+- A row that runs to midnight stops at 24:00.
 - Broadcasts of one program that touch or overlap become one stretch on the air.
 - Rows follow the order of the programs in the source, and then of their first minutes.
 - A row's first and last dates are days on which it's on the air.
 - No two programs may have the same name, and nor may two zones or two lists of dates.
 - Names are the same if they differ only in spacing, in invisible characters or in how an accent was
   typed, so a phrase finds a zone or a list by any of those spellings.
-- A name has to have a visible character.
+- Names in different scripts differ, even where they look alike, as a Latin and a Cyrillic A do.
+- A name has to have a visible character. A blank Braille cell counts as one.
 - After `except on` or `only on`, a date is a date even if a list has it as its name. In quotes, it's
   the list.
 - `except on` wins over `only on`, and `only on` never adds a day that the weekdays or the season
