@@ -97,3 +97,24 @@ test "a comment doesn't swallow a file whose lines end in CR" with scenarios {
     }
   })
 }
+
+const heading = "first       last        days     start  stop   program\n"
+
+test "files with byte-order marks can be joined by cat" with scenarios {
+  with_tool(() => {
+    write_file(
+      "joined",
+      """
+        \u{feff}zone Berlin: +01:00
+          +02:00 from 2027-03-28 01:00 UTC
+          +01:00 from 2027-10-31 01:00 UTC
+        \u{feff}# Summer
+        season: 2027-03-28 to 2027-10-30
+        \u{feff}program News: weekdays at 19:00 for 30 minutes in Berlin
+
+        """,
+    )
+    expect run_command("joined")
+      == CommandResult { stdout: heading + "2027-03-29  2027-10-29  MTWTF..  17:00  17:30  News\n" }
+  })
+}
