@@ -80,3 +80,31 @@ test "the statements are those that an editor shows, or else the file is refused
 
   expect shown(text) == expected
 }
+
+// A line can have several marks, since a file with nothing else in it may be joined to the next.
+data MarkedLine { marks: FewMarks, content: Content, has_comment: Bool, ends_in_cr_lf: Bool }
+type FewMarks = Int where 0 <= it <= 3
+type MarkedLines = List<MarkedLine> where it.size <= 6
+
+fn text_of(lines: [MarkedLine], mark: Str) -> Text {
+  var text = ""
+  for at, line in lines {
+    text += mark.repeat(line.marks)
+    match line.content {
+      :blank => {}
+      :margin_word => text += "w{at}"
+      :indented_word => text += "  w{at}"
+    }
+
+    if line.has_comment { text += "# note" }
+    text += if line.ends_in_cr_lf { "\r\n" } else { "\n" }
+  }
+
+  text
+}
+
+test "byte-order marks at the start of any line change nothing" (lines: MarkedLines) {
+  (marked, plain) = (text_of(lines, "\u{feff}"), text_of(lines, ""))
+  expect shown(marked) == shown(plain)
+  expect split("in", "first\n{marked}") == split("in", "first\n{plain}")
+}
