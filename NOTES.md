@@ -59,5 +59,6 @@ SPEC.md leaves this open. It has the answer that the program gives today.
   skip or repeat overlap.
 - Lines end in LF or CR LF. Any other line break, such as a lone CR, is an error if text follows it
   on the same line, even in a comment.
+- Byte-order marks at the start of any line are ignored, so files can be joined by `cat`.
 - Errors come in stages: words, then the season, zones and dates, then phrases, and then times in
   doubt. A stage's errors hide those of the later ones.

@@ -19,7 +19,8 @@ pub type Statement { file: Text, words: List<Word>, next: Size = 0 }
 // A statement starts at the left margin, and takes in the indented lines that follow it.
 pub fn split(file: Str, text: Str) -> List<Statement> {
   var statements = List<Statement>()
-  for index, line in text.trim_prefix("\u{feff}").lines() {
+  for index, written in text.lines() {
+    line = without_byte_order_marks(written)
     place = Place { file, line: index + 1 }
     if hides_a_line(line) {
       fail Report { place, message: "this line has a line break that isn't LF or CR LF" }
@@ -41,6 +42,12 @@ pub fn split(file: Str, text: Str) -> List<Statement> {
   }
 
   statements
+}
+
+// Files that were joined have their marks in mid-file, and two in a row after an empty file.
+fn without_byte_order_marks(line: Str) -> Str {
+  (_, rest) = unicode.split_prefix_where(line, char => char == '\u{feff}')
+  rest
 }
 
 // Editors disagree on whether anything but LF and CR LF ends a line. So it would be a guess whether
