@@ -11,6 +11,9 @@ pub const total_minutes = (last_day + 1 - first_day) * minutes_per_day
 
 pub type Day = Int where first_day <= it <= last_day
 
+// Both ends are included.
+pub data DateRange { first: Day, last: Day } where first <= last
+
 // The end of the last day is included, since a broadcast may stop there.
 pub type Minute = Int where first_day * minutes_per_day <= it <= (last_day + 1) * minutes_per_day
 

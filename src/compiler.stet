@@ -1,10 +1,10 @@
 // From the text of the source files to the rows.
 part proofs/compiler
 
-import ./calendar { Day, date_text }
+import ./calendar { DateRange, Day, date_text }
 import ./definitions { Definitions }
 import ./names { appearance }
-import ./phrases { DateRange, Phrase }
+import ./phrases { Phrase }
 import ./programs
 import ./rows { Row, are_fewest }
 import ./slots { Edge, Trouble }

@@ -1,7 +1,8 @@
 // Reads the statements that programs refer to: the season, the zones and the lists of dates.
+import ./calendar { DateRange }
 import ./clocks { Zone }
 import ./names { appearance }
-import ./phrases { DateRange, Dates }
+import ./phrases { Dates }
 import ./statements { Statement }
 import ./values
 

@@ -1,18 +1,17 @@
 // A recurring program, and how a season of it is lowered into rows.
 import time
-import ./calendar { Day, Weekdays, midnight, weekday }
+import ./calendar { DateRange, Day, Weekdays, midnight, weekday }
 import ./pieces
 import ./rows { Row }
 import ./slots { Slot, Trouble }
 import ./spans { MinuteSet, Span, is_in }
 
-// Both ends are included.
-pub data DateRange { first: Day, last: Day } where first <= last
+fn span_of(range: DateRange) -> Span {
+  claim every day: Day {
+    result.has(midnight(day)) == (range.first <= day <= range.last)
+  }
 
-fn DateRange.span(self) -> Span {
-  claim every day: Day { result.has(midnight(day)) == (@first <= day <= @last) }
-
-  Span { start: midnight(@first), stop: midnight(@last) + calendar.minutes_per_day }
+  Span { start: midnight(range.first), stop: midnight(range.last) + calendar.minutes_per_day }
 }
 
 // A list of dates. The ranges may come in any order, and may overlap.
@@ -28,7 +27,7 @@ spec fn is_listed(ranges: [DateRange], day: Int) -> Bool {
 pub fn Dates.of(ranges: [DateRange]) -> Dates {
   claim result.listed == ranges
 
-  Dates { listed: proof_only(ranges), minutes: MinuteSet.of(ranges.map(range => range.span())) }
+  Dates { listed: proof_only(ranges), minutes: MinuteSet.of(ranges.map(span_of)) }
 }
 
 pub fn Dates.has(self, day: Day) -> Bool {

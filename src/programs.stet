@@ -1,8 +1,8 @@
 // Reads the phrase of a `program` statement.
-import ./calendar
+import ./calendar { DateRange }
 import ./clocks { DoubtKind }
 import ./definitions { Definitions }
-import ./phrases { DateLists, DateRange, Dates, Phrase }
+import ./phrases { DateLists, Dates, Phrase }
 import ./slots { Ending, Slot, StartTime, Treatment }
 import ./statements { Statement }
 import ./values

@@ -1,7 +1,6 @@
 // Reads the times, lengths, weekdays and dates that statements are made of.
-import ./calendar { Day, Minute, TimeOfDay, Weekday, Weekdays, minutes_per_day }
+import ./calendar { DateRange, Day, Minute, TimeOfDay, Weekday, Weekdays, minutes_per_day }
 import ./clocks { Offset }
-import ./phrases { DateRange }
 import ./slots { Length }
 import ./statements { Statement }
 
