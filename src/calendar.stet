@@ -14,6 +14,18 @@ pub type Day = Int where first_day <= it <= last_day
 // Both ends are included.
 pub data DateRange { first: Day, last: Day } where first <= last
 
+pub const all_dates = DateRange { first: first_day, last: last_day }
+
+// From 1 January of its first year to 31 December of its last.
+pub fn DateRange.whole_years(self) -> DateRange {
+  DateRange {
+    first: time.Date { year: year_of(@first), month: 1, day: 1 }.day_number(),
+    last: time.Date { year: year_of(@last), month: 12, day: 31 }.day_number(),
+  }
+}
+
+fn year_of(day: Day) -> time.Year { time.Date.from_day_number(day).year }
+
 // The end of the last day is included, since a broadcast may stop there.
 pub type Minute = Int where first_day * minutes_per_day <= it <= (last_day + 1) * minutes_per_day
 

@@ -1,5 +1,5 @@
 // A zone's table of clock changes, and when its clocks show a given local time.
-import ./calendar { Minute, minutes_per_day }
+import ./calendar { DateRange, Minute, minutes_per_day }
 
 // How many minutes a clock is ahead of universal time.
 pub type Offset = Int where -minutes_per_day < it < minutes_per_day
@@ -11,7 +11,8 @@ data Change { at: Minute, before: Offset, after: Offset }
 fn Change.doubt_start(self) -> Int { @at + min(@before, @after) }
 fn Change.doubt_stop(self) -> Int { @at + max(@before, @after) }
 
-pub type Zone { first_offset: Offset, changes: List<Change> }
+// Outside its `known` dates, the clocks may change in ways that the table leaves out.
+pub type Zone { first_offset: Offset, changes: List<Change>, pub known: DateRange }
   claim every index, change in @changes {
     change.before == if index == 0 { @first_offset } else { @changes[index - 1].after }
   }
@@ -23,7 +24,9 @@ pub type Zone { first_offset: Offset, changes: List<Change> }
     }
   }
 
-pub fn Zone.new(first_offset: Offset) -> Zone { Zone { first_offset, changes: [] } }
+pub fn Zone.new(first_offset: Offset) -> Zone {
+  Zone { first_offset, changes: [], known: calendar.all_dates }
+}
 
 // What the listeners' clocks show at a minute of universal time.
 pub spec fn Zone.clock_at(self, minute: Int) -> Int {

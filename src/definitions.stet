@@ -1,5 +1,5 @@
 // Reads the statements that programs refer to: the season, the zones and the lists of dates.
-import ./calendar { DateRange }
+import ./calendar { DateRange, Day, midnight }
 import ./clocks { Zone }
 import ./names { appearance }
 import ./phrases { Dates }
@@ -42,6 +42,7 @@ fn Definitions.add_season(edit self, edit statement: Statement) {
 
 // zone Berlin: +01:00
 //   +02:00 from 2027-03-28 01:00 UTC
+//   known from 2027-01-01 to 2027-10-30
 fn Definitions.add_zone(edit self, edit statement: Statement) {
   name = statement.name("a name for the zone")
   if @zone(name) is not none {
@@ -51,18 +52,41 @@ fn Definitions.add_zone(edit self, edit statement: Statement) {
   statement.need(":")
 
   var zone = Zone(values.offset(edit statement))
+  var change_dates = List<Day>(), stated: DateRange? = none
   while not statement.is_at_end() {
     _ = values.eat_separator(edit statement)
-    add_change(edit zone, edit statement)
+    if stated is not none { fail statement.expected("nothing more after 'known from'") }
+    if statement.eat("known") {
+      stated = read_known_dates(edit statement)
+    } else {
+      change_dates.push(add_change(edit zone, edit statement))
+    }
   }
 
+  zone.known = stated else years_of(change_dates)
   @zones[appearance(name)] = Frozen.of(zone)
 }
 
-fn add_change(edit zone: Zone, edit statement: Statement) {
+fn read_known_dates(edit statement: Statement) -> DateRange {
+  statement.need("from")
+  first = values.date(edit statement)
+  if not statement.is_next("to") { fail statement.expected("'to'") }
+  values.range_from(edit statement, first)
+}
+
+// What a zone is known for if it doesn't say.
+fn years_of(change_dates: [Day]) -> DateRange {
+  (some(first), some(last)) =
+    (change_dates.first(), change_dates.last()) else return calendar.all_dates
+  DateRange { first, last }.whole_years()
+}
+
+// Returns the change's date as it's written, which for 24:00 is the day that ends then.
+fn add_change(edit zone: Zone, edit statement: Statement) -> Day {
   offset = values.offset(edit statement)
   statement.need("from")
-  at = values.universal_minute(edit statement)
+  day = values.date(edit statement)
+  at = midnight(day) + values.universal_time(edit statement)
 
   zone.add_change(at, offset) catch fault {
     fail statement.refusal(match fault {
@@ -70,6 +94,8 @@ fn add_change(edit zone: Zone, edit statement: Statement) {
       :too_close => "this change is so soon after the one before it that their local times overlap"
     })
   }
+
+  day
 }
 
 // dates holidays: 2027-05-01, 2027-12-24 to 2027-12-26

@@ -67,3 +67,38 @@ test "bad changes" {
   expect report_of("{zone} +00:00 from 2027-10-31 01:30 UTC")
     == "in:3: this change is so soon after the one before it that their local times overlap"
 }
+
+fn known_dates(table_lines: Str) -> Text {
+  zone = define("zone A: +01:00{table_lines}").zone("A") else panic("the zone is missing")
+  "{date_text(zone.known.first)} to {date_text(zone.known.last)}"
+}
+
+fn changes_at(times: [Str]) -> Text { times.map(at => "\n +02:00 from {at} UTC").join("") }
+
+test "a zone is known for the years of its changes, as they're written" {
+  expect known_dates("") == "0000-01-01 to 9999-12-31"
+  expect known_dates(changes_at(["2027-03-28 01:00"])) == "2027-01-01 to 2027-12-31"
+  expect known_dates(changes_at(["2016-12-31 23:59", "2020-06-01 01:00", "2028-01-01 00:00"]))
+    == "2016-01-01 to 2028-12-31"
+  expect known_dates(changes_at(["2027-12-31 24:00"])) == "2027-01-01 to 2027-12-31"
+  expect known_dates(changes_at(["0000-01-01 00:00", "9999-12-31 24:00"]))
+    == "0000-01-01 to 9999-12-31"
+}
+
+test "a zone may say that it's known for more dates or for fewer" {
+  changes = each("", changes_at(["2027-03-28 01:00", "2027-10-31 01:00"]))
+  range = each("2020-02-29 to 2030-01-08", "2027-06-01 to 2027-06-01", "2031-01-01 to 2031-02-01")
+  expect known_dates("{changes}{each("\n ", ", ", " ")}known from {range}") == range
+}
+
+test "bad known dates" {
+  zone = "zone A: +01:00\n known from 2027-01-01"
+  expect report_of("{zone} to 2026-12-31") == "in:2: this range of dates ends before it starts"
+  expect report_of(zone) == "in:2: expected 'to', but the statement ends"
+  expect report_of("zone A: +01:00\n known 2027-01-01")
+    == "in:2: expected 'from', but found '2027-01-01'"
+  expect report_of("{zone} to 2027-12-31\n known from 2028-01-01 to 2028-12-31")
+    == "in:3: expected nothing more after 'known from', but found 'known'"
+  expect report_of("{zone} to 2027-12-31\n +02:00 from 2027-03-28 01:00 UTC")
+    == "in:3: expected nothing more after 'known from', but found '+02:00'"
+}

@@ -1,5 +1,5 @@
 // Lets tests write dates and times as people do, and count the rows that some days need.
-import ./calendar { Day, Minute, TimeOfDay }
+import ./calendar { DateRange, Day, Minute, TimeOfDay }
 import ./clocks { Zone }
 
 pub fn date(text: Str) -> Day {
@@ -21,6 +21,7 @@ pub fn berlin() -> Zone {
   var zone = Zone(60)
   zone.add_change(minute_at("2027-03-28 01:00"), 120)
   zone.add_change(minute_at("2027-10-31 01:00"), 60)
+  zone.known = DateRange { first: date("2027-01-01"), last: date("2027-12-31") }
   zone
 }
 

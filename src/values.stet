@@ -1,5 +1,5 @@
 // Reads the times, lengths, weekdays and dates that statements are made of.
-import ./calendar { DateRange, Day, Minute, TimeOfDay, Weekday, Weekdays, minutes_per_day }
+import ./calendar { DateRange, Day, TimeOfDay, Weekday, Weekdays, minutes_per_day }
 import ./clocks { Offset }
 import ./slots { Length }
 import ./statements { Statement }
@@ -19,13 +19,11 @@ pub fn range_from(edit statement: Statement, first: Day) -> DateRange {
   DateRange { first, last }
 }
 
-// Reads "2027-03-28 01:00 UTC". The last word is required, so that a local time isn't taken for
-// one.
-pub fn universal_minute(edit statement: Statement) -> Minute {
-  day = date(edit statement)
+// Reads "01:00 UTC". The last word is required, so that a local time isn't taken for one.
+pub fn universal_time(edit statement: Statement) -> TimeOfDay {
   time = statement.eat_parsed(parse_24_hour) else fail statement.expected("a time such as 01:00")
   statement.need("UTC")
-  calendar.midnight(day) + time
+  time
 }
 
 pub fn offset(edit statement: Statement) -> Offset {
