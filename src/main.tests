@@ -118,3 +118,75 @@ test "files with byte-order marks can be joined by cat" with scenarios {
       == CommandResult { stdout: heading + "2027-03-29  2027-10-29  MTWTF..  17:00  17:30  News\n" }
   })
 }
+
+fn run_source(table_text: Str, season_text: Str) -> CommandResult {
+  write_file("table", table_text)
+  write_file("season", season_text)
+  run_command("table season")
+}
+
+const berlin_table = """
+  zone Berlin: +01:00
+    +02:00 from 2027-03-28 01:00 UTC
+    +01:00 from 2027-10-31 01:00 UTC
+
+  """
+
+fn news_in(zone: Str, season: Str) -> Text {
+  "season: {season}\nprogram News: weekdays at 19:00 for 30 minutes in {zone}\n"
+}
+
+fn refused_for(zone: Str, known: Str) -> CommandResult {
+  CommandResult {
+    exit_code: 1,
+    stderr: "table:1: zone '{zone}' is only known from {known}, which doesn't cover the season; "
+      + "list more changes, or write 'known from DATE to DATE' after them\n",
+  }
+}
+
+test "the clock table of another year is refused" with scenarios {
+  new_york_table = """
+    zone "New York": -05:00
+      -04:00 from 2027-03-14 07:00 UTC
+      -05:00 from 2027-11-07 06:00 UTC
+    """
+  with_tool(() => {
+    expect run_source(berlin_table, news_in("Berlin", "2028-03-26 to 2028-10-28"))
+      == refused_for("Berlin", "2027-01-01 to 2027-12-31")
+    expect run_source(new_york_table, news_in(`"New York"`, "2026-10-25 to 2027-03-27"))
+      == refused_for("New York", "2027-01-01 to 2027-12-31")
+  })
+}
+
+test "a season can't pass the last date that a zone gives" with scenarios {
+  with_tool(() => {
+    kathmandu = "zone Kathmandu: +05:45\n  known from 2027-01-01 to 2027-10-29\n"
+    expect run_source(kathmandu, news_in("Kathmandu", "2027-03-28 to 2027-10-30"))
+      == refused_for("Kathmandu", "2027-01-01 to 2027-10-29")
+  })
+}
+
+test "a season may fill the known dates, and a zone that isn't named may be stale" with scenarios {
+  istanbul = "zone Istanbul: +02:00\n  +03:00 from 2016-03-27 01:00 UTC\n"
+  year = """
+    season: 2027-01-01 to 2027-12-31
+    program News: daily at 19:00 for 30 minutes in Berlin
+    program Hills: daily at 19:00 for 30 minutes in Kathmandu
+    """
+  half_year = """
+    season: 2027-03-28 to 2027-10-30
+    program News: daily at 19:00 for 30 minutes in Istanbul
+    """
+  with_tool(() => {
+    expect run_source("{berlin_table}{istanbul}zone Kathmandu: +05:45\n", year) == CommandResult {
+      stdout: heading
+        + "2027-01-01  2027-03-27  MTWTFSS  18:00  18:30  News\n"
+        + "2027-03-28  2027-10-30  MTWTFSS  17:00  17:30  News\n"
+        + "2027-10-31  2027-12-31  MTWTFSS  18:00  18:30  News\n"
+        + "2027-01-01  2027-12-31  MTWTFSS  13:15  13:45  Hills\n",
+    }
+
+    expect run_source("{istanbul}  known from 2016-01-01 to 2027-10-30\n", half_year)
+      == CommandResult { stdout: heading + "2027-03-28  2027-10-30  MTWTFSS  16:00  16:30  News\n" }
+  })
+}
