@@ -69,6 +69,15 @@ pub fn compile(files: [SourceFile]) -> Schedule {
     fails == any program in source.programs { program.phrase.has_trouble_in(source.season) }
   }
 
+  // There are no rows for a season with a day on which a program's clocks aren't known.
+  claim if succeeds and read_source(files) returns source {
+    every program in source.programs {
+      every day in source.season.first..=source.season.last {
+        program.phrase.slot.zone.known.first <= day <= program.phrase.slot.zone.known.last
+      }
+    }
+  }
+
   // One untreated time, on a day when its program is due, means no rows for any program.
   claim if succeeds and read_source(files) returns source {
     every program in source.programs {
