@@ -1,11 +1,7 @@
 # Notes
 
 ## Open questions
-SPEC.md leaves this open. It has the answer that the program gives today.
-
-- **Should a table of clock changes say how long it's good for?** It doesn't, and its last offset
-  holds forever. So the summer of 2028 with the table for 2027 is an hour out, with no message. The
-  alternative is a last date for each zone, and an error for a season that passes it.
+There are none.
 
 ## Rules that must always hold
 1. The rows put a program on the air in exactly the minutes that its phrase describes.
@@ -20,6 +16,7 @@ SPEC.md leaves this open. It has the answer that the program gives today.
    date ranges overlapping.
 8. When there's a table, every program has either a row or the warning that it has none.
 9. A source that compiled before a change to the program, and still does, has the same rows.
+10. No rows are printed for a season that passes the known dates of a zone that it uses.
 
 ## Other rules
 - A season is in the listeners' dates. A broadcast belongs to the date on which it starts for them,
@@ -60,5 +57,7 @@ SPEC.md leaves this open. It has the answer that the program gives today.
 - Lines end in LF or CR LF. Any other line break, such as a lone CR, is an error if text follows it
   on the same line, even in a comment.
 - Byte-order marks at the start of any line are ignored, so files can be joined by `cat`.
-- Errors come in stages: words, then the season, zones and dates, then phrases, and then times in
-  doubt. A stage's errors hide those of the later ones.
+- A zone is held to the season if any program names it, even one that's never due. Each zone that
+  falls short gets one error, at its first line, and these follow the order of the zones.
+- Errors come in stages: words, then the season, zones and dates, then phrases, then zones that
+  aren't known all season, and then times in doubt. A stage's errors hide those of the later ones.

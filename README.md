@@ -54,7 +54,7 @@ comma, a colon or a `#` goes in double quotes.
 | Statement | |
 |-|-|
 | `season: DATE to DATE` | The dates to compile. There's exactly one. |
-| `zone NAME: OFFSET` | Then each change in order, as `OFFSET from DATE HH:MM UTC`. The last offset holds forever, so list every change that the season reaches. |
+| `zone NAME: OFFSET` | Then each change in order, as `OFFSET from DATE HH:MM UTC`. It may end with `known from DATE to DATE`. |
 | `dates NAME: DATE, DATE to DATE, …` | A list for programs to name. |
 | `program NAME: DAYS HOURS in ZONE` | Then any of the clauses below, once each. |
 
@@ -86,6 +86,25 @@ and 03:00, here's what becomes of 02:30:
 If the clocks change in the middle of a broadcast, `for` keeps its length. `from … to` keeps its
 times, and you get a warning that it's shorter or longer, unless a treatment has decided its start
 or its stop that day.
+
+## How long a clock table is good for
+
+The whole season has to lie within the known dates of each zone that a program names, or else it's
+an error. A zone can give those dates after its changes. Both ends are included, and they may be
+wider or narrower than the changes:
+
+    zone Istanbul: +02:00
+      +03:00 from 2016-03-27 01:00 UTC
+      known from 2016-01-01 to 2027-10-30
+
+Otherwise it's known from 1 January of its first change's year to 31 December of its last change's
+year, by the dates as they're written. A zone with no changes is then known for all dates.
+
+That rule has a limit: the command can't know what a table leaves out. If a change is missing from
+within the known dates, the rows are wrong and there's no message. That's so for a table that has
+the spring's change but not the autumn's, one that skips a year, or a zone with no changes whose
+clocks do change. And since only the season's dates are checked, a broadcast that runs on past the
+last known date is timed as if the table were complete.
 
 ## What's proved, and what's tested
 

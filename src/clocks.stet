@@ -12,7 +12,12 @@ fn Change.doubt_start(self) -> Int { @at + min(@before, @after) }
 fn Change.doubt_stop(self) -> Int { @at + max(@before, @after) }
 
 // Outside its `known` dates, the clocks may change in ways that the table leaves out.
-pub type Zone { first_offset: Offset, changes: List<Change>, pub known: DateRange }
+pub type Zone {
+  pub readonly name: Text,
+  first_offset: Offset,
+  changes: List<Change>,
+  pub known: DateRange,
+}
   claim every index, change in @changes {
     change.before == if index == 0 { @first_offset } else { @changes[index - 1].after }
   }
@@ -24,8 +29,12 @@ pub type Zone { first_offset: Offset, changes: List<Change>, pub known: DateRang
     }
   }
 
-pub fn Zone.new(first_offset: Offset) -> Zone {
-  Zone { first_offset, changes: [], known: calendar.all_dates }
+pub fn Zone.new(name: Str, first_offset: Offset) -> Zone {
+  Zone { name, first_offset, changes: [], known: calendar.all_dates }
+}
+
+pub fn Zone.is_known_for(self, season: DateRange) -> Bool {
+  @known.first <= season.first and season.last <= @known.last
 }
 
 // What the listeners' clocks show at a minute of universal time.

@@ -2,7 +2,7 @@
 part proofs/compiler
 
 import ./calendar { DateRange, Day, date_text }
-import ./definitions { Definitions }
+import ./definitions { DefinedZone, Definitions }
 import ./names { appearance }
 import ./phrases { Phrase }
 import ./programs
@@ -18,7 +18,7 @@ pub data Errors { reports: List<Report> }
 
 data Program { place: Place, phrase: Phrase }
 
-type Source { season: DateRange, programs: List<Program> }
+type Source { season: DateRange, zones: List<DefinedZone>, programs: List<Program> }
   claim have_own_names(@programs)
 
 spec fn have_own_names(all: [Program]) -> Bool {
@@ -66,7 +66,10 @@ pub fn compile(files: [SourceFile]) -> Schedule {
   }
 
   claim if read_source(files) returns source {
-    fails == any program in source.programs { program.phrase.has_trouble_in(source.season) }
+    fails == any program in source.programs {
+      not program.phrase.slot.zone.is_known_for(source.season)
+        or program.phrase.has_trouble_in(source.season)
+    }
   }
 
   // There are no rows for a season with a day on which a program's clocks aren't known.
@@ -88,6 +91,7 @@ pub fn compile(files: [SourceFile]) -> Schedule {
   }
 
   source = read_source(files)
+  refuse_stale_zones(source)
   Schedule {
     rows: lower_programs(source.programs, source.season),
     warnings: source.programs.flat_map(program => program.warnings(source.season)),
@@ -110,6 +114,7 @@ fn read_source(files: [SourceFile]) -> Source {
   season = definitions.season else fail Errors { reports: [missing_season(files[0])] }
   Source {
     season,
+    zones: definitions.all_zones(),
     programs: read_programs(all.filter(statement => statement.is_next("program")), definitions),
   }
 }
@@ -202,6 +207,32 @@ fn read_program(
   Program {
     place: statement.place(),
     phrase: programs.read_phrase(edit statement, name, definitions),
+  }
+}
+
+// Only the zones that programs name are held to the season.
+fn refuse_stale_zones(source: Source) {
+  claim fails
+    == any program in source.programs { not program.phrase.slot.zone.is_known_for(source.season) }
+
+  var stale = Set<Text>()
+  for program in source.programs {
+    zone = program.phrase.slot.zone
+    if not zone.is_known_for(source.season) { stale.add(zone.name) }
+  }
+
+  if stale.is_empty() { return }
+  fail Errors {
+    reports: source.zones.filter(defined => stale.has(defined.zone.name)).map(stale_zone),
+  }
+}
+
+fn stale_zone(defined: DefinedZone) -> Report {
+  known = "{date_text(defined.zone.known.first)} to {date_text(defined.zone.known.last)}"
+  Report {
+    place: defined.place,
+    message: "zone '{defined.zone.name}' is only known from {known}, which doesn't cover the season; "
+      + "list more changes, or write 'known from DATE to DATE' after them",
   }
 }
 

@@ -119,3 +119,18 @@ test "a second list of holidays isn't ignored because its accent was typed anoth
     """)
     == ["in:2: there are already dates named 'Fe\u{302}tes'"]
 }
+
+test "a stale zone is reported after bad phrases, and hides times in doubt" {
+  text = """
+    zone "S\u{e3}o Paulo": -03:00
+      known from 2027-01-02 to 2027-12-31
+    program early: daily at 02:30 for an hour in Berlin
+    program never: daily at noon for an hour in "Sa\u{303}o  Paulo", only on 2020-01-01
+    """
+  expect errors_of(text) == [
+    "in:1: zone 'S\u{e3}o Paulo' is only known from 2027-01-02 to 2027-12-31, which doesn't cover "
+      + "the season; list more changes, or write 'known from DATE to DATE' after them",
+  ]
+  expect errors_of("{text}\nprogram bad: daily")
+    == ["in:5: expected 'at' or 'from', but the statement ends"]
+}

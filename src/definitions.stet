@@ -3,19 +3,24 @@ import ./calendar { DateRange, Day, midnight }
 import ./clocks { Zone }
 import ./names { appearance }
 import ./phrases { Dates }
-import ./statements { Statement }
+import ./statements { Place, Statement }
 import ./values
+
+pub data DefinedZone { place: Place, zone: Frozen<Zone> }
 
 // The maps go by the appearance of a name, and are private so that none is looked up by its bytes.
 pub type Definitions {
   pub readonly season: DateRange? = none,
-  zones: Map<Text, Frozen<Zone>> = Map(),
+  zones: Map<Text, DefinedZone> = Map(),
   date_lists: Map<Text, Frozen<Dates>> = Map(),
 }
 
 pub fn Definitions.new() -> Definitions { Definitions {} }
 
-pub fn Definitions.zone(self, name: Str) -> Frozen<Zone>? { @zones.get(appearance(name)) }
+pub fn Definitions.zone(self, name: Str) -> Frozen<Zone>? { @zones.get(appearance(name))?.zone }
+
+// They're in the order of the source.
+pub fn Definitions.all_zones(self) -> List<DefinedZone> { @zones.values() }
 
 pub fn Definitions.dates(self, name: Str) -> Frozen<Dates>? { @date_lists.get(appearance(name)) }
 
@@ -51,7 +56,7 @@ fn Definitions.add_zone(edit self, edit statement: Statement) {
 
   statement.need(":")
 
-  var zone = Zone(values.offset(edit statement))
+  var zone = Zone(name, values.offset(edit statement))
   var change_dates = List<Day>(), stated: DateRange? = none
   while not statement.is_at_end() {
     _ = values.eat_separator(edit statement)
@@ -64,7 +69,7 @@ fn Definitions.add_zone(edit self, edit statement: Statement) {
   }
 
   zone.known = stated else years_of(change_dates)
-  @zones[appearance(name)] = Frozen.of(zone)
+  @zones[appearance(name)] = DefinedZone { place: statement.place(), zone: Frozen.of(zone) }
 }
 
 fn read_known_dates(edit statement: Statement) -> DateRange {

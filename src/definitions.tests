@@ -31,7 +31,7 @@ test "a table of clock changes" {
     zone "St John's": -03:30
     """)
   expect definitions.zone("Berlin") == Frozen.of(berlin())
-  expect definitions.zone("St John's") == Frozen.of(Zone(-210))
+  expect definitions.zone("St John's") == Frozen.of(Zone("St John's", -210))
 }
 
 test "a season and lists of dates" {

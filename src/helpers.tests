@@ -18,7 +18,7 @@ pub fn minute_at(text: Str) -> Minute { date(text[..10]) * 1440 + time_of_day(te
 
 // In 2027, 02:00 to 03:00 is skipped on March 28 and repeated on October 31. Both are Sundays.
 pub fn berlin() -> Zone {
-  var zone = Zone(60)
+  var zone = Zone("Berlin", 60)
   zone.add_change(minute_at("2027-03-28 01:00"), 120)
   zone.add_change(minute_at("2027-10-31 01:00"), 60)
   zone.known = DateRange { first: date("2027-01-01"), last: date("2027-12-31") }

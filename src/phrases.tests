@@ -28,20 +28,20 @@ test "a clock change starts a new row" {
 }
 
 test "a broadcast that's shifted across midnight shifts its weekday" {
-  expect hour_on_weekdays(Zone(-300), "20:00").in_march()
+  expect hour_on_weekdays(Zone("Lima", -300), "20:00").in_march()
     == ["2027-03-02 2027-04-01 .TWTFS. 01:00-02:00"]
-  expect hour_on_weekdays(Zone(540), "06:00").in_march()
+  expect hour_on_weekdays(Zone("Tokyo", 540), "06:00").in_march()
     == ["2027-02-28 2027-03-30 MTWT..S 21:00-22:00"]
 }
 
 test "each half of a split broadcast has its own weekdays" {
-  expect hour_on_weekdays(Zone(345), "05:00").in_march()
+  expect hour_on_weekdays(Zone("Kathmandu", 345), "05:00").in_march()
     == ["2027-02-28 2027-03-30 MTWT..S 23:15-24:00", "2027-03-01 2027-03-31 MTWTF.. 00:00-00:15"]
 }
 
 test "dates are the listeners', and an exception wins" {
   phrase = Phrase {
-    ..hour_on_weekdays(Zone(-300), "20:00"),
+    ..hour_on_weekdays(Zone("Lima", -300), "20:00"),
     only_on: clause(dates("2027-03-01", "2027-03-19")),
     except_on: clause(dates("2027-03-10", "2027-03-10")),
   }
