@@ -87,6 +87,9 @@ If the clocks change in the middle of a broadcast, `for` keeps its length. `from
 times, and you get a warning that it's shorter or longer, unless a treatment has decided its start
 or its stop that day.
 
+A program with no rows, whatever the cause, gets a warning that it has no broadcasts this season.
+Warnings go to standard error, and change neither the rows nor the exit code.
+
 ## How long a clock table is good for
 
 The whole season has to lie within the known dates of each zone that a program names, or else it's

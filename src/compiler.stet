@@ -52,6 +52,10 @@ spec fn has_fewest_each(rows: [Row], all: [Program]) -> Bool {
   }
 }
 
+spec fn has_row(rows: [Row], name: Str) -> Bool {
+  any row in rows { row.phrase == name }
+}
+
 // The files count as one source, whose statements may come in any order. Each stage reports all of
 // its errors, and the next doesn't run after any, since it would only report their consequences.
 pub fn compile(files: [SourceFile]) -> Schedule {
@@ -90,12 +94,18 @@ pub fn compile(files: [SourceFile]) -> Schedule {
     }
   }
 
+  // No program is off the air all season without a word.
+  claim if succeeds and read_source(files) returns source {
+    every program in source.programs {
+      has_row(result.rows, program.phrase.name) or result.warnings.has(program.no_broadcasts())
+    }
+  }
+
   source = read_source(files)
   refuse_stale_zones(source)
-  Schedule {
-    rows: lower_programs(source.programs, source.season),
-    warnings: source.programs.flat_map(program => program.warnings(source.season)),
-  }
+  rows = lower_programs(source.programs, source.season)
+  warnings = warnings_for(source, rows)
+  Schedule { rows, warnings }
 }
 
 spec fn are_read_from(found: [Program], written: [Statement]) -> Bool {
@@ -267,7 +277,29 @@ fn lower_programs(all: [Program], season: DateRange) -> List<Row> {
   rows
 }
 
-fn Program.warnings(self, season: DateRange) -> List<Report> {
+fn warnings_for(source: Source, rows: [Row]) -> List<Report> {
+  claim every program in source.programs {
+    has_row(rows, program.phrase.name) or result.has(program.no_broadcasts())
+  }
+
+  var on_air = Set<Text>(), warnings = List<Report>()
+  for row in rows { on_air.add(row.phrase) }
+  for program in source.programs {
+    if on_air.has(program.phrase.name) {
+      warnings.append(program.length_warnings(source.season))
+    } else {
+      warnings.push(program.no_broadcasts())
+    }
+  }
+
+  warnings
+}
+
+fn Program.no_broadcasts(self) -> Report {
+  Report { place: @place, message: "'{@phrase.name}' has no broadcasts this season" }
+}
+
+fn Program.length_warnings(self, season: DateRange) -> List<Report> {
   var warnings = List<Report>()
   for day in season.first..=season.last {
     if not @phrase.is_due_on(day) { continue }

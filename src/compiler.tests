@@ -134,3 +134,27 @@ test "a stale zone is reported after bad phrases, and hides times in doubt" {
   expect errors_of("{text}\nprogram bad: daily")
     == ["in:5: expected 'at' or 'from', but the statement ends"]
 }
+
+fn warnings_of(text: Str) -> List<Text> {
+  compile([SourceFile { name: "in", text }, clocks]).warnings.map(report => report.text())
+}
+
+test "a program with no rows gets one warning, in its turn, whatever the cause" {
+  phrase = each(
+    "daily at noon for an hour in Berlin, only on 2026-07-01",
+    "daily at noon for an hour in Berlin, except on 2027-01-01 to 2027-12-31",
+    "Mondays at noon for an hour in Berlin, only on 2027-07-01",
+    "daily from 02:30 to 04:00 in Berlin, only on 2027-03-28, if skipped cancel",
+  )
+  expect warnings_of("""
+    program c: daily from 01:00 to 04:00 in Berlin, only on 2027-10-31
+    program b:
+      {phrase}
+    program a: daily from 01:00 to 04:00 in Berlin, only on 2027-03-28
+    """)
+    == [
+      "in:1: 'c' of 2027-10-31 is 60 minutes longer, because the clocks change during it",
+      "in:2: 'b' has no broadcasts this season",
+      "in:4: 'a' of 2027-03-28 is 60 minutes shorter, because the clocks change during it",
+    ]
+}

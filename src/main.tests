@@ -190,3 +190,17 @@ test "a season may fill the known dates, and a zone that isn't named may be stal
       == CommandResult { stdout: heading + "2027-03-28  2027-10-30  MTWTFSS  16:00  16:30  News\n" }
   })
 }
+
+test "a wrong year after 'only on' gets a warning" with scenarios {
+  season = """
+    season: 2027-03-28 to 2027-10-30
+    program Special: daily at 20:00 for an hour in Berlin, only on 2026-07-01
+    program News: weekdays at 19:00 for 30 minutes in Berlin
+    """
+  with_tool(() => {
+    expect run_source(berlin_table, season) == CommandResult {
+      stdout: heading + "2027-03-29  2027-10-29  MTWTF..  17:00  17:30  News\n",
+      stderr: "warning: season:2: 'Special' has no broadcasts this season\n",
+    }
+  })
+}

@@ -113,6 +113,10 @@ fn verdict(clocks: Clocks, show: Show, line: Int) -> Verdict {
     if warning(clocks, show, local) is some(text) { warnings.push("{subject} {text}") }
   }
 
+  if minutes.is_empty() {
+    warnings.push("programs:{line}: 'p{line}' has no broadcasts this season")
+  }
+
   Verdict { minutes: minutes.keys().sorted(), warnings, errors }
 }
 

@@ -36,7 +36,15 @@ expect_exit 1 "$PROGRAM" in early
 expect_text err "early:1: 'Early' of 2027-03-14 starts at a local time that's skipped"
 test ! -s out
 
+echo 'program Special: daily at noon for an hour in Boston, only on 2026-03-01' > special
+expect_exit 0 "$PROGRAM" in special
+expect_text err "warning: special:1: 'Special' has no broadcasts this season"
+diff expected out
+
 if [ -e /dev/full ]; then
+  expect_exit 0 sh -c '"$PROGRAM" in special 2> /dev/full'
+  diff expected out
+
   expect_exit 3 sh -c '"$PROGRAM" in > /dev/full'
   expect_text err 'the output is incomplete'
 fi
