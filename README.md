@@ -84,8 +84,8 @@ and 03:00, here's what becomes of 02:30:
 | `cancel` | no broadcast that day | no broadcast that day |
 
 If the clocks change in the middle of a broadcast, `for` keeps its length. `from … to` keeps its
-times, and you get a warning that it's shorter or longer, unless a treatment has decided its start
-or its stop that day.
+times, and you get a warning whenever it's shorter or longer than written, even if a treatment has
+decided its start or its stop. With `use both clocks`, each of the two broadcasts is judged alone.
 
 A program with no rows, whatever the cause, gets a warning that it has no broadcasts this season.
 Warnings go to standard error, and change neither the rows nor the exit code.

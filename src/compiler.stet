@@ -303,12 +303,15 @@ fn Program.length_warnings(self, season: DateRange) -> List<Report> {
   var warnings = List<Report>()
   for day in season.first..=season.last {
     if not @phrase.is_due_on(day) { continue }
-    gained = @phrase.slot.minutes_gained_on(day)
-    if gained == 0 { continue }
+    gains = @phrase.slot.minutes_gained_on(day) catch _ {
+      panic("a program that has rows has no troubled day")
+    }
 
-    amount = gained.abs().with_noun("minute", "minutes")
-    direction = if gained > 0 { "longer" } else { "shorter" }
-    warnings.push(@report_on(day, "is {amount} {direction}, because the clocks change during it"))
+    for gained in gains {
+      amount = gained.abs().with_noun("minute", "minutes")
+      direction = if gained > 0 { "longer" } else { "shorter" }
+      warnings.push(@report_on(day, "is {amount} {direction}, because the clocks change during it"))
+    }
   }
 
   warnings

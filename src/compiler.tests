@@ -158,3 +158,19 @@ test "a program with no rows gets one warning, in its turn, whatever the cause" 
       "in:4: 'a' of 2027-03-28 is 60 minutes shorter, because the clocks change during it",
     ]
 }
+
+test "each of both clocks' broadcasts is judged, but no warning is given twice" {
+  // 01:00 to 02:00 is repeated, and then a second change repeats or skips the times around 12:30.
+  (second_change, changes): (Str, List<Str>) = each(
+    ("+00:00 from 2027-06-01 12:00 UTC", ["60 minutes longer"]),
+    ("+00:15 from 2027-06-01 12:00 UTC", ["60 minutes longer", "45 minutes longer"]),
+    ("+02:00 from 2027-06-01 06:00 UTC", ["60 minutes shorter"]),
+  )
+  expect warnings_of("""
+    zone Here: +02:00, +01:00 from 2027-06-01 00:00 UTC, {second_change}
+    program a: daily from 01:30 to 12:30 in Here, if repeated use both clocks
+    """)
+    == changes.map(
+      change => "in:2: 'a' of 2027-06-01 is {change}, because the clocks change during it"
+    )
+}

@@ -204,3 +204,17 @@ test "a wrong year after 'only on' gets a warning" with scenarios {
     }
   })
 }
+
+test "a broadcast that a treatment cuts to one minute gets a warning" with scenarios {
+  season = """
+    season: 2027-03-28 to 2027-03-28
+    program Late: daily from 02:30 to 03:31 in Berlin, if skipped use the old clock
+    """
+  with_tool(() => {
+    expect run_source(berlin_table, season) == CommandResult {
+      stdout: heading + "2027-03-28  2027-03-28  ......S  01:30  01:31  Late\n",
+      stderr: "warning: season:2: 'Late' of 2027-03-28 is 60 minutes shorter, "
+        + "because the clocks change during it\n",
+    }
+  })
+}

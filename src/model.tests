@@ -61,7 +61,8 @@ fn find_time(clocks: Clocks, show: Show, edge: Str, local: Int) -> [Int; 2]? {
   }
 }
 
-fn minutes_on_air(clocks: Clocks, show: Show, local: Int) -> List<Int> {
+// The first and last minutes of a day's two broadcasts, which are usually one and the same.
+fn broadcasts(clocks: Clocks, show: Show, local: Int) -> List<(Int, Int)> {
   starts = find_time(clocks, show, "starts", local)
   lasts = match show.ending {
     :stops(after) => find_time(clocks, show, "has its last minute", local + after - 1)
@@ -69,23 +70,15 @@ fn minutes_on_air(clocks: Clocks, show: Show, local: Int) -> List<Int> {
   }
 
   (some(start), some(last)) = (starts, lasts) else return []
-  var minutes = List<Int>()
-  for which in 0..2 {
-    if last[which] < start[which] {
-      fail Refused { why: "has no time left on the air, by the clock that its phrase says to use" }
-    }
-
-    for minute in start[which]..=last[which] { minutes.push(minute) }
+  if last[0] < start[0] or last[1] < start[1] {
+    fail Refused { why: "has no time left on the air, by the clock that its phrase says to use" }
   }
 
-  minutes
+  [(start[0], last[0]), (start[1], last[1])]
 }
 
-fn warning(clocks: Clocks, show: Show, local: Int) -> Text? {
+fn warning(show: Show, lasted: Int) -> Text? {
   :stops(written) = show.ending else return none
-  [first] = showings(clocks, local) else return none
-  [last] = showings(clocks, local + written - 1) else return none
-  lasted = last - first + 1
   if lasted == written { return none }
   change = if lasted > written {
     "{lasted - written} minutes longer"
@@ -106,11 +99,15 @@ fn verdict(clocks: Clocks, show: Show, line: Int) -> Verdict {
 
     subject = "programs:{line}: 'p{line}' of {drawn.date_of(day)}"
     local = day * 1440 + show.start(clocks)
-    minutes.extend(minutes_on_air(clocks, show, local)) catch refused {
+    todays = broadcasts(clocks, show, local) catch refused {
       errors.push("{subject} {refused.why}")
+      continue
     }
 
-    if warning(clocks, show, local) is some(text) { warnings.push("{subject} {text}") }
+    for (first, last) in todays {
+      for minute in first..=last { minutes.add(minute) }
+      if warning(show, last - first + 1) is some(text) { warnings.push_unique("{subject} {text}") }
+    }
   }
 
   if minutes.is_empty() {

@@ -166,24 +166,38 @@ pub fn Slot.broadcasts_on(self, day: Day) -> List<Span> {
   if first == last { [first] } else { [first, last] }
 }
 
-// How many minutes longer a broadcast is because the clocks change in the middle of it. It's
-// negative if they go forward. A start or a stop that's in doubt is its treatment's business.
-pub fn Slot.minutes_gained_on(self, day: Day) -> Int {
-  claim if @ending is :at(time)
-      and @zone.to_universal(@local_start(day)) is :certain(_)
-      and @zone.to_universal(@local_stop(day, time) - 1) is :certain(_) {
-    @stop_on(day, :first) - @start_on(day, :first)
-      == @local_stop(day, time) - @local_start(day) + result
-  } else {
-    result == 0
+// Whether a broadcast of this day lasts this many minutes more than it's written to.
+spec fn Slot.gains_on(self, day: Day, minutes: Int) -> Bool {
+  :at(time) = @ending else return false
+  length = @local_stop(day, time) - @local_start(day) + minutes
+  not @is_canceled_on(day)
+    and (@stop_on(day, :first) - @start_on(day, :first) == length
+      or @stop_on(day, :second) - @start_on(day, :second) == length)
+}
+
+// How many minutes longer than written the day's broadcasts are, or shorter if it's negative. Each
+// amount is listed once, and a broadcast that keeps its length isn't listed.
+pub fn Slot.minutes_gained_on(self, day: Day) -> List<Int> {
+  claim if fails { @is_refused_on(day) }
+  claim if succeeds {
+    every minutes: Int {
+      result.count(gained => gained == minutes)
+        == if minutes != 0 and @gains_on(day, minutes) { 1 } else { 0 }
+    }
   }
 
-  :at(time) = @ending else return 0
-  local_first = @local_start(day)
-  local_last = @local_stop(day, time) - 1
-  :certain(first) = @zone.to_universal(local_first) else return 0
-  :certain(last) = @zone.to_universal(local_last) else return 0
-  (last - first) - (local_last - local_first)
+  :at(time) = @ending else return []
+  written = @local_stop(day, time) - @local_start(day)
+
+  // Nearly every day ends here, which saves building its broadcasts.
+  if @zone.to_universal(@local_start(day)) is :certain(first)
+      and @zone.to_universal(@local_stop(day, time) - 1) == :certain(first + written - 1) {
+    return []
+  }
+
+  var gains = @broadcasts_on(day).map(span => span.stop - span.start - written)
+  gains.dedup()
+  gains.filter(gained => gained != 0)
 }
 
 // It leaves a day on each side for the zone's offset.

@@ -71,3 +71,18 @@ test "a broadcast that leaves the calendar is reported" {
   expect lasting("23:00", 121).times_on("9999-12-31") fails :outside_calendar
   expect lasting("23:00", 120).times_on("9999-12-31") == ["22:00-00:00"]
 }
+
+test "a length is judged whether or not a treatment decided an end" {
+  expect between("02:30", "03:31", :old_clock).minutes_gained_on(date(spring)) == [-60]
+  expect between("01:00", "03:00", :new_clock).minutes_gained_on(date(spring)) == [-60]
+  expect between("01:00", "02:30", :both_clocks).minutes_gained_on(date(autumn)) == [60]
+  expect between("02:30", "04:00", :both_clocks).minutes_gained_on(date(autumn)) == [60]
+}
+
+test "a broadcast that's canceled or keeps its length gains nothing" {
+  expect between("02:30", "04:00", :cancel).minutes_gained_on(date(each(spring, autumn))) == []
+  expect between("02:30", "03:31", :new_clock).minutes_gained_on(date(spring)) == []
+
+  // These two touch, and are joined into two hours.
+  expect between("02:00", "03:00", :both_clocks).minutes_gained_on(date(autumn)) == []
+}
