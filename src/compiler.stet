@@ -282,17 +282,12 @@ fn warnings_for(source: Source, rows: [Row]) -> List<Report> {
     has_row(rows, program.phrase.name) or result.has(program.no_broadcasts())
   }
 
-  var on_air = Set<Text>(), warnings = List<Report>()
+  var on_air = Set<Text>()
   for row in rows { on_air.add(row.phrase) }
-  for program in source.programs {
-    if on_air.has(program.phrase.name) {
-      warnings.append(program.length_warnings(source.season))
-    } else {
-      warnings.push(program.no_broadcasts())
-    }
-  }
-
-  warnings
+  source.programs.flat_map(program => {
+    if not on_air.has(program.phrase.name) { return [program.no_broadcasts()] }
+    program.length_warnings(source.season)
+  })
 }
 
 fn Program.no_broadcasts(self) -> Report {

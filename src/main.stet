@@ -4,6 +4,7 @@ import io
 import ./compiler { SourceFile }
 import ./output
 import ./rows { Row }
+import ./statements { Report }
 
 // Compiles programs in their listeners' local time into transmitter rows in universal time.
 data Options { files: Files }
@@ -14,6 +15,18 @@ Options is cli.Cli { files as "FILE" }
 
 fn read_source(file: cli.File) -> SourceFile {
   SourceFile { name: file.text(), text: io.read_text(file.path()) }
+}
+
+fn warning_line(report: Report) -> Text { "warning: {report.text()}" }
+
+fn print_warnings(warnings: [Report]) {
+  // Each is printed once, in order.
+  claim io.print_error.calls.size == warnings.size
+  claim before io.print_error(line) {
+    warnings.get(io.print_error.calls.size) is some(next) and line == warning_line(next)
+  }
+
+  for report in warnings { io.print_error(warning_line(report)) }
 }
 
 fn print_table(rows: [Row]) {
@@ -37,6 +50,13 @@ fn main() -> u8 {
     last compiler.compile returned compiled and rows == compiled.rows
   }
 
+  // A table never comes without its warnings.
+  claim before print_table(_) {
+    last compiler.compile returned compiled
+      and last print_warnings(warnings) returned _
+      and warnings == compiled.warnings
+  }
+
   // It doesn't give up without cause, and exits with 0 once the table is out.
   claim compiler.compile called or cli.report called or read_source failed
   claim after compiler.compile(_) returned _ { print_table called }
@@ -57,8 +77,7 @@ fn main() -> u8 {
     return 1
   }
 
-  for report in schedule.warnings { io.print_error("warning: {report.text()}") }
-
+  print_warnings(schedule.warnings)
   print_table(schedule.rows) catch e {
     return io.report(3, "airtime: the output is incomplete: {e}")
   }
