@@ -30,3 +30,27 @@ awk 'BEGIN {
 }' > wide
 "$PROGRAM" wide > out
 expect_rows 150000
+
+expect_messages() {
+  count=$(grep -c "$2" messages)
+  [ "$count" = "$1" ] || { echo "expected $1 of '$2', but got $count"; exit 1; }
+}
+
+# Each program has a zone of its own, and a wrong year.
+awk 'BEGIN {
+  for (n = 0; n < 50000; n++) {
+    printf "zone z%d: +01:00, +02:00 from 2027-03-28 01:00 UTC\n", n
+    printf "program p%d: daily at 7 pm for an hour in z%d, only on 2026-07-01\n", n, n
+  }
+}' > silent
+echo 'season: 2027-03-28 to 2027-10-30' > season
+"$PROGRAM" season silent > out 2> messages
+expect_rows 0
+expect_messages 50000 'has no broadcasts this season'
+
+echo 'season: 2028-03-26 to 2028-10-28' > season
+code=0
+"$PROGRAM" season silent > out 2> messages || code=$?
+test "$code" = 1
+test ! -s out
+expect_messages 50000 'is only known from 2027-01-01 to 2027-12-31'
