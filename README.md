@@ -131,8 +131,14 @@ These are proved:
 - Each treatment does what the table above says, and moves only an end that's in doubt. Only
   `cancel` drops a broadcast, and only `use both clocks` doubles one.
 - If one broadcast that's due has a start, or a last minute before a written stop, that's skipped or
-  repeated and has no treatment, no program gets any rows. Otherwise a source that has been read is
-  only refused if a treatment leaves a broadcast no time, or one falls outside those years.
+  repeated and has no treatment, no program gets any rows.
+- There are no rows if any day of the season is outside the known dates of a program's zone.
+- Apart from those two causes, a source that has been read is only refused if a treatment leaves a
+  broadcast no time, or one falls outside those years.
+- Every program has a row, or the warning that it has none. The command writes each of the compiled
+  warnings to standard error once, in order, before the table.
+- For any one day, the amounts by which its `from … to` broadcasts are shorter or longer than
+  written are all found, once each, and no others. Turning them into warnings is only tested.
 - A program's rows with the same hours don't overlap in their dates, and no shorter list of such
   rows has the same hours on the same days.
 - The command compiles as many files as were named, unless its command line is refused, it's asked
@@ -143,14 +149,18 @@ These are proved:
 These are only tested:
 
 - Reading the files, cutting them into statements, and turning words into times, lengths, weekdays,
-  dates, zones and treatments. That includes refusing `if skipped use both clocks`.
+  dates, zones and treatments. That includes refusing `if skipped use both clocks`, ignoring
+  byte-order marks, and working out a zone's known dates.
 - That names which look the same count as one.
 - How a row is written in the table, and the order of the rows.
 - That broadcasts which touch are joined, and that a row's first and last dates are on the air.
-- Which errors and warnings are listed, with their lines, dates and words.
+- Which errors and other warnings are listed, with their lines, dates, words and order, and that a
+  program with rows isn't said to have none.
 - That naming a zone or a list of dates many times doesn't multiply its memory.
 
 The tests draw sources of up to three programs in two zones, and compare the printed rows, the
 warnings and the reports of times in doubt with a minute-by-minute model. The number of rows is
-compared with an exhaustive search. The built program is compared with Python's zoneinfo for a year
-of every real zone, and is run on a season of 10,000 years and on 50,000 programs.
+compared with an exhaustive search. Other tests draw clock tables and seasons around the ends of
+years, and compare the errors with the rule for known dates. The built program is compared with
+Python's zoneinfo for a year of every real zone, and is run on a season of 10,000 years, on 50,000
+programs and on 50,000 zones.
