@@ -1,7 +1,9 @@
 # Notes
 
 ## Open questions
-There are none.
+- **Should a byte-order mark inside a comment be an error?** It isn't. If a file ends in a comment
+  with no line end, `cat` puts the next file's first line inside that comment, and it's lost with no
+  message. Refusing the mark would catch that, but only where the next file has one.
 
 ## Rules that must always hold
 1. The rows put a program on the air in exactly the minutes that its phrase describes.
