@@ -1,16 +1,20 @@
 # Notes
 
 ## Open questions
-- **Should a byte-order mark inside a comment be an error?** It isn't. If a file ends in a comment
-  with no line end, `cat` puts the next file's first line inside that comment, and it's lost with no
-  message. Refusing the mark would catch that, but only where the next file has one.
+- **Should a source with no transmitters be told about them?** It isn't, since it has to give the
+  same answer as before, and that's taken to include its errors. So if the file of transmitters is
+  left out, the error is about the word `via`, and doesn't say that the transmitter is unknown.
 
 ## Rules that must always hold
-1. The rows put a program on the air in exactly the minutes that its phrase describes.
+Where there are transmitters, rules 1, 2, 4 and 7 hold for each program on each of its transmitters.
+
+1. The rows put a program on the air in exactly the minutes that its phrase describes, less those
+   that it gives way.
 2. No minute of a program is in two rows.
 3. No row runs past midnight, and a broadcast that lands on another day in universal time is listed
    under that day's date and weekday.
-4. Listeners hear a program start when their own clocks show its time, all season.
+4. Listeners hear a program start when their own clocks show its time, all season, unless it gives
+   way then.
 5. A start, or the last minute before a written stop, that a clock change skips or repeats is never
    guessed at. Either the phrase says how to treat it, or it's reported and there are no rows.
 6. Each row names the phrase that it came from.
@@ -19,6 +23,9 @@
 8. When there's a table, every program has either a row or the warning that it has none.
 9. A source that compiled before a change to the program, and still does, has the same rows.
 10. No rows are printed for a season that passes the known dates of a zone that it uses.
+11. No transmitter is given two programs in one minute, or less than its changeover between two.
+12. A source with no transmitters gives the same answer as before there were any, unless it has a
+    byte-order mark inside a comment.
 
 ## Other rules
 - A season is in the listeners' dates. A broadcast belongs to the date on which it starts for them,
@@ -30,21 +37,30 @@
 - Every `from … to` broadcast whose real length isn't its written one gets a warning, whether or not
   a treatment decided an end. With `use both clocks`, each of the two is judged before they're
   joined, and the same warning isn't given twice. A canceled broadcast gets none.
-- A program with no rows gets one warning at its line, whatever the cause.
-- Warnings follow the order of the programs, and then of their dates.
+- A program with no rows on any transmitter gets one warning at its line, whatever the cause.
+- Warnings follow the order of the programs. A program's go by their dates, and then come those for
+  the transmitters on which it has nothing left, in declared order.
 - Warnings change neither the rows nor the exit code, even if they can't be written.
-- Two programs may be on the air at once.
+- Two programs may be on the air at once, unless they're on the same transmitter.
+- A changeover may be written as `0 minutes`. A program needs none between its own broadcasts.
+- A circle of programs that give way is an error even if no one transmitter carries them all. Each
+  program on it gets one error.
+- With `--transmitter` and an unknown name, the warnings are still printed.
 - A row that runs to midnight stops at 24:00.
 - Broadcasts of one program that touch or overlap become one stretch on the air.
-- Rows follow the order of the programs in the source, and then of their first minutes.
+- Rows follow the order of the transmitters, then of the programs in the source, and then of their
+  first minutes.
 - A row's first and last dates are days on which it's on the air.
-- No two programs may have the same name, and nor may two zones or two lists of dates.
+- No two programs may have the same name, and nor may two zones, transmitters or lists of dates.
 - Names are the same if they differ only in spacing, in invisible characters or in how an accent was
-  typed, so a phrase finds a zone or a list by any of those spellings.
+  typed, so a phrase or `--transmitter` finds a name by any of those spellings. Rows and messages
+  about the schedule spell it as it was declared.
 - Names in different scripts differ, even where they look alike, as a Latin and a Cyrillic A do.
 - A name has to have a visible character. A blank Braille cell counts as one.
 - After `except on` or `only on`, a date is a date even if a list has it as its name. In quotes, it's
   the list.
+- `via` and `gives way to` are only clauses in a source that declares a transmitter. In the middle of
+  a list, `via` is still a name if it's in quotes, or a comma, `and` or the statement's end follows.
 - `except on` wins over `only on`, and `only on` never adds a day that the weekdays or the season
   leave out.
 - `weekdays` is Monday to Friday in every zone.
@@ -58,8 +74,10 @@
   skip or repeat overlap.
 - Lines end in LF or CR LF. Any other line break, such as a lone CR, is an error if text follows it
   on the same line, even in a comment.
-- Byte-order marks at the start of any line are ignored, so files can be joined by `cat`.
+- Byte-order marks at the start of any line are ignored, so files can be joined by `cat`. One inside
+  a comment is an error, since `cat` may have put a file's first line there.
 - A zone is held to the season if any program names it, even one that's never due. Each zone that
   falls short gets one error, at its first line, and these follow the order of the zones.
-- Errors come in stages: words, then the season, zones and dates, then phrases, then zones that
-  aren't known all season, and then times in doubt. A stage's errors hide those of the later ones.
+- Errors come in stages: words, then the season, zones, dates and transmitters, then phrases, then
+  the programs that they give way to, then circles, then zones that aren't known all season, then
+  times in doubt, and then clashes. A stage's errors hide those of the later ones.
