@@ -49,7 +49,7 @@ message, if they go to a pipe whose reader has gone.
 
 All the files count as one source, in any order. A statement starts at the left margin, and indented
 lines continue it. `#` starts a comment. Case matters only in names, and a name with a space, a
-comma, a colon or a `#` goes in double quotes.
+comma, a colon or a `#` goes in double quotes. A byte-order mark inside a comment is an error.
 
 | Statement | |
 |-|-|

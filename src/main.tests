@@ -119,6 +119,16 @@ test "files with byte-order marks can be joined by cat" with scenarios {
   })
 }
 
+test "a line that cat joins to a comment isn't lost, if it has a byte-order mark" with scenarios {
+  with_tool(() => {
+    write_file("joined", "# The end\u{feff}program Extra: daily at noon for an hour in Berlin\n")
+    expect run_command("clocks summer joined") == CommandResult {
+      exit_code: 1,
+      stderr: "joined:1: this comment has a byte-order mark, and may hide a line\n",
+    }
+  })
+}
+
 fn run_source(table_text: Str, season_text: Str) -> CommandResult {
   write_file("table", table_text)
   write_file("season", season_text)

@@ -67,7 +67,15 @@ fn words_of(line: Str, place: Place) -> List<Word> {
   var scanner = scan.new(line), words = List<Word>()
   loop {
     _ = scanner.eat_chars_while(char => char.is_space())
-    if scanner.is_at_end() or scanner.eat("#") { return words }
+    if scanner.is_at_end() { return words }
+    if scanner.eat("#") {
+      // If a file ends in a comment with no line end, `cat` puts the next one's first line in it.
+      if scanner.rest.contains("\u{feff}") {
+        fail Report { place, message: "this comment has a byte-order mark, and may hide a line" }
+      }
+
+      return words
+    }
 
     is_quoted = scanner.eat("\"")
     text = if is_quoted { scanner.eat_until('"') } else { eat_bare_word(edit scanner) }

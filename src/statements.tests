@@ -108,3 +108,12 @@ test "byte-order marks at the start of any line change nothing" (lines: MarkedLi
   expect shown(marked) == shown(plain)
   expect split("in", "first\n{marked}") == split("in", "first\n{plain}")
 }
+
+test "a byte-order mark inside a comment is an error" {
+  line = each("#\u{feff}", "# end\u{feff}program b", "b # \"\u{feff}\"", "\u{feff}  b#c\u{feff} d")
+  expect shown("a\n{line}\nc") == ["in:2: this comment has a byte-order mark, and may hide a line"]
+}
+
+test "a byte-order mark in a name isn't in a comment" {
+  expect shown("\"#\u{feff}1\" a\u{feff}b # note") == ["#\u{feff}1|a\u{feff}b"]
+}
