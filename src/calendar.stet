@@ -29,6 +29,9 @@ fn year_of(day: Day) -> time.Year { time.Date.from_day_number(day).year }
 // The end of the last day is included, since a broadcast may stop there.
 pub type Minute = Int where first_day * minutes_per_day <= it <= (last_day + 1) * minutes_per_day
 
+// An amount of time, which may be none.
+pub type Minutes = Int where 0 <= it <= total_minutes
+
 // Minutes since midnight, from 00:00 to 24:00.
 pub type TimeOfDay = Int where 0 <= it <= minutes_per_day
 

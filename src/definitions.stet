@@ -1,9 +1,11 @@
-// Reads the statements that programs refer to: the season, the zones and the lists of dates.
+// Reads the statements that programs refer to: the season, the zones, the lists of dates and the
+// transmitters.
 import ./calendar { DateRange, Day, midnight }
 import ./clocks { Zone }
 import ./names { appearance }
 import ./phrases { Dates }
 import ./statements { Place, Statement }
+import ./transmitters { Transmitter }
 import ./values
 
 pub data DefinedZone { place: Place, zone: Frozen<Zone> }
@@ -13,6 +15,8 @@ pub type Definitions {
   pub readonly season: DateRange? = none,
   zones: Map<Text, DefinedZone> = Map(),
   date_lists: Map<Text, Frozen<Dates>> = Map(),
+  pub readonly transmitters: List<Transmitter> = [],
+  transmitter_indexes: Map<Text, Int> = Map(),
 }
 
 pub fn Definitions.new() -> Definitions { Definitions {} }
@@ -24,6 +28,11 @@ pub fn Definitions.all_zones(self) -> List<DefinedZone> { @zones.values() }
 
 pub fn Definitions.dates(self, name: Str) -> Frozen<Dates>? { @date_lists.get(appearance(name)) }
 
+// Its index in `transmitters`, which are in the order of the source.
+pub fn Definitions.transmitter(self, name: Str) -> Int? {
+  @transmitter_indexes.get(appearance(name))
+}
+
 pub fn Definitions.add(edit self, edit statement: Statement) {
   if statement.eat("season") {
     @add_season(edit statement)
@@ -31,8 +40,12 @@ pub fn Definitions.add(edit self, edit statement: Statement) {
     @add_zone(edit statement)
   } else if statement.eat("dates") {
     @add_dates(edit statement)
+  } else if statement.eat("transmitter") {
+    @add_transmitter(edit statement)
   } else {
-    fail statement.expected("'season', 'zone', 'dates', 'program' or an indented line")
+    // A source with no transmitters keeps the errors that it had before there were any.
+    more = if @transmitters.is_empty() { "" } else { "'transmitter', " }
+    fail statement.expected("'season', 'zone', 'dates', {more}'program' or an indented line")
   }
 }
 
@@ -120,4 +133,23 @@ fn Definitions.add_dates(edit self, edit statement: Statement) {
   }
 
   @date_lists[appearance(name)] = Frozen.of(Dates.of(ranges))
+}
+
+// transmitter Nauen: 5 minutes between programs
+fn Definitions.add_transmitter(edit self, edit statement: Statement) {
+  name = statement.name("a name for the transmitter")
+  if @transmitter(name) is not none {
+    fail statement.refusal("there's already a transmitter named '{name}'")
+  }
+
+  var transmitter = Transmitter { name, changeover: 0 }
+  if not statement.is_at_end() {
+    statement.need(":")
+    transmitter.changeover = values.amount_of_time(edit statement)
+    statement.need("between programs")
+    statement.need_end()
+  }
+
+  @transmitter_indexes[appearance(name)] = @transmitters.size
+  @transmitters.push(transmitter)
 }

@@ -102,3 +102,35 @@ test "bad known dates" {
   expect report_of("{zone} to 2027-12-31\n +02:00 from 2027-03-28 01:00 UTC")
     == "in:3: expected nothing more after 'known from', but found '+02:00'"
 }
+
+test "transmitters, with and without a changeover" {
+  definitions = define("""
+    transmitter Nauen: 5 minutes between programs
+    transmitter "Ascension 2"
+    Transmitter Issoudun:
+      an hour 30 minutes Between Programs
+    transmitter nauen: 0 minutes between programs
+    zone Nauen: +01:00
+    """)
+  expect definitions.transmitters.map(transmitter => "{transmitter.name} {transmitter.changeover}")
+    == ["Nauen 5", "Ascension 2 0", "Issoudun 90", "nauen 0"]
+  expect definitions.transmitter("Ascension  2") == 1
+  expect definitions.transmitter("Ascension") is none
+}
+
+test "bad transmitters" {
+  expect report_of("transmitter")
+    == "in:1: expected a name for the transmitter, but the statement ends"
+  expect report_of("transmitter A\ntransmitter \"A\"")
+    == "in:2: there's already a transmitter named 'A'"
+  expect report_of("transmitter Ascension 2") == "in:1: expected ':', but found '2'"
+  expect report_of("transmitter A:")
+    == "in:1: expected a length such as 30 minutes, but the statement ends"
+  expect report_of("transmitter A: 5 minutes")
+    == "in:1: expected 'between programs', but the statement ends"
+  expect report_of("transmitter A: 5 minutes between programs, B")
+    == "in:1: expected nothing more, but found ','"
+  expect report_of("transmitter A\nvia A")
+    == "in:2: expected 'season', 'zone', 'dates', 'transmitter', 'program' or an indented line, "
+      + "but found 'via'"
+}

@@ -31,7 +31,12 @@ fn schedule_of(lines: [Text]) -> Schedule? {
 }
 
 test "a name is taken just if an earlier one looks the same" (first: Spelling, second: Spelling) {
-  statement = each("zone NAME: +01:00", "dates NAME: 2027-01-09", "program NAME: {hours} in Here")
+  statement = each(
+    "zone NAME: +01:00",
+    "dates NAME: 2027-01-09",
+    "transmitter NAME",
+    "program NAME: {hours} in Here",
+  )
   lines = [first, second].map(name => statement.replace("NAME", name.quoted()))
   expect (schedule_of(lines) is none) == (first.word == second.word)
 }

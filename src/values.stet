@@ -1,5 +1,5 @@
 // Reads the times, lengths, weekdays and dates that statements are made of.
-import ./calendar { DateRange, Day, TimeOfDay, Weekday, Weekdays, minutes_per_day }
+import ./calendar { DateRange, Day, Minutes, TimeOfDay, Weekday, Weekdays, minutes_per_day }
 import ./clocks { Offset }
 import ./slots { Length }
 import ./statements { Statement }
@@ -114,8 +114,13 @@ pub fn time_of_day(edit statement: Statement) -> WrittenTime {
   }
 }
 
-// Reads "30 minutes", "an hour" or "2 hours 15 minutes".
 pub fn length(edit statement: Statement) -> Length {
+  Length.of(amount_of_time(edit statement))
+    else fail statement.refusal("a broadcast has to last at least a minute")
+}
+
+// Reads "30 minutes", "an hour" or "2 hours 15 minutes".
+pub fn amount_of_time(edit statement: Statement) -> Minutes {
   count = if statement.eat("an") or statement.eat("a") {
     1
   } else {
@@ -133,11 +138,7 @@ pub fn length(edit statement: Statement) -> Length {
     fail statement.expected("'hours' or 'minutes'")
   }
 
-  if minutes == 0 {
-    fail statement.refusal("a broadcast has to last at least a minute")
-  }
-
-  Length.of(minutes) else fail statement.refusal("that's longer than the years 0000 to 9999")
+  Minutes.of(minutes) else fail statement.refusal("that's longer than the years 0000 to 9999")
 }
 
 fn eat_minutes(edit statement: Statement) -> Bool {
