@@ -56,6 +56,7 @@ pub data Phrase {
   slot: Slot,
   only_on: DateLists? = none,
   except_on: DateLists = DateLists {},
+  via: Set<Int> = Set(),  // These are indexes of the source's transmitters.
 }
 
 // What the weekdays, `except on` and `only on` mean. Each of them can only take days away.

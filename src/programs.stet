@@ -4,14 +4,21 @@ import ./clocks { DoubtKind }
 import ./definitions { Definitions }
 import ./phrases { DateLists, Dates, Phrase }
 import ./slots { Ending, Slot, StartTime, Treatment }
-import ./statements { Statement }
+import ./statements { Report, Statement }
 import ./values
 
-table Clause  | words: Str {
-  except_on   | "except on"
-  only_on     | "only on"
-  if_skipped  | "if skipped"
-  if_repeated | "if repeated"
+table Clause  | words: Str    | needs_transmitters: Bool {
+  except_on   | "except on"   | false
+  only_on     | "only on"     | false
+  if_skipped  | "if skipped"  | false
+  if_repeated | "if repeated" | false
+  via         | "via"         | true
+}
+
+// A source with no transmitters is read as it was before there were any, when `via` was only a
+// name.
+fn Clause.is_open_to(self, definitions: Definitions) -> Bool {
+  not (@needs_transmitters and definitions.transmitters.is_empty())
 }
 
 // weekdays at seven in the evening for 30 minutes in Berlin, except on holidays
@@ -24,8 +31,8 @@ pub fn read_phrase(edit statement: Statement, name: Str, definitions: Definition
 
   while not statement.is_at_end() {
     _ = values.eat_separator(edit statement)
-    clause = next_clause(statement)
-      else fail statement.expected("'except on', 'only on', 'if skipped' or 'if repeated'")
+    clause =
+      next_clause(statement, definitions) else fail statement.expected(clause_choices(definitions))
     statement.need(clause.words)
     if seen.has(clause) {
       fail statement.refusal("the phrase already says '{clause.words}'")
@@ -38,14 +45,45 @@ pub fn read_phrase(edit statement: Statement, name: Str, definitions: Definition
       :only_on => phrase.only_on = read_dates(edit statement, definitions)
       :if_skipped => phrase.slot.if_skipped = read_treatment(edit statement, :skipped)
       :if_repeated => phrase.slot.if_repeated = read_treatment(edit statement, :repeated)
+      :via => phrase.via = read_via(edit statement, definitions)
+    }
+  }
+
+  if phrase.via.is_empty() and not definitions.transmitters.is_empty() {
+    fail Report {
+      place: statement.place(),
+      message: "'{name}' needs 'via' and the transmitters that carry it",
     }
   }
 
   phrase
 }
 
-fn next_clause(statement: Statement) -> Clause? {
-  Clause.all.first_where(clause => statement.is_next(clause.words))
+fn next_clause(statement: Statement, definitions: Definitions) -> Clause? {
+  Clause.all.first_where(
+    clause => clause.is_open_to(definitions) and statement.is_next(clause.words)
+  )
+}
+
+fn clause_choices(definitions: Definitions) -> Text {
+  one_of(
+    Clause.all.filter(clause => clause.is_open_to(definitions)).map(clause => "'{clause.words}'")
+  )
+}
+
+fn one_of(choices: [Text]) -> Text {
+  "{choices[..choices.size - 1].join(", ")} or {choices[choices.size - 1]}"
+}
+
+// Steps over the separator after an item of a list, and says whether another item follows.
+fn has_next_item(edit statement: Statement, definitions: Definitions) -> Bool {
+  if not values.eat_separator(edit statement) { return false }
+
+  // With no transmitter after it, `via` can only be a name.
+  next_clause(statement, definitions) is none
+    or statement.is_last("via")
+    or statement.is_next("via ,")
+    or statement.is_next("via and")
 }
 
 fn read_slot(edit statement: Statement, definitions: Definitions) -> Slot {
@@ -102,10 +140,25 @@ fn read_dates(edit statement: Statement, definitions: Definitions) -> DateLists 
       lists.push(named)
     }
 
-    if not values.eat_separator(edit statement) or next_clause(statement) is not none {
+    if not has_next_item(edit statement, definitions) {
       lists.push(Frozen.of(Dates.of(ranges)))
       return DateLists { lists }
     }
+  }
+}
+
+fn read_via(edit statement: Statement, definitions: Definitions) -> Set<Int> {
+  var via = Set<Int>()
+  loop {
+    name = statement.name("the name of a transmitter")
+    index = definitions.transmitter(name)
+      else fail statement.refusal("there's no transmitter named '{name}'")
+    if via.has(index) {
+      fail statement.refusal("'{name}' is already listed after 'via'")
+    }
+
+    via.add(index)
+    if not has_next_item(edit statement, definitions) { return via }
   }
 }
 
@@ -123,8 +176,7 @@ fn treatments_for(kind: DoubtKind) -> List<Treatment> {
 
 // What a phrase may say after "if skipped" or "if repeated", for a message.
 pub fn treatment_choices(kind: DoubtKind) -> Text {
-  choices = treatments_for(kind).map(treatment => "'{wording(treatment)}'")
-  "{choices[..choices.size - 1].join(", ")} or {choices[choices.size - 1]}"
+  one_of(treatments_for(kind).map(treatment => "'{wording(treatment)}'"))
 }
 
 fn read_treatment(edit statement: Statement, kind: DoubtKind) -> Treatment {

@@ -1,7 +1,7 @@
 import ./helpers { date }
 import ./statements
 
-fn phrase_of(text: Str) -> Phrase {
+fn phrase_of(text: Str, more_definitions: Str = "") -> Phrase {
   var definitions = Definitions()
   var all = statements.split(
     "in",
@@ -9,16 +9,18 @@ fn phrase_of(text: Str) -> Phrase {
       zone Here: +01:00
       dates off: 2027-05-01, 2027-05-03
       dates repairs: 2027-05-03 to 2027-05-05
+      {more_definitions}
       x {text}
       """,
   )
-  for edit statement in all[..3] { definitions.add(edit statement) }
-  name = all[3].name("a name")
-  read_phrase(edit all[3], name, definitions)
+  last = all.size - 1
+  for edit statement in all[..last] { definitions.add(edit statement) }
+  name = all[last].name("a name")
+  read_phrase(edit all[last], name, definitions)
 }
 
-fn message_of(text: Str) -> Text {
-  _ = phrase_of(text) catch report { return report.message }
+fn message_of(text: Str, more_definitions: Str = "") -> Text {
+  _ = phrase_of(text, more_definitions) catch report { return report.message }
   "accepted"
 }
 
@@ -81,4 +83,49 @@ test "bad clauses" {
     == "expected a date or the name of some dates, but the statement ends"
   expect message_of("{daily} unless")
     == "expected 'except on', 'only on', 'if skipped' or 'if repeated', but found 'unless'"
+}
+
+const three = "transmitter A\ntransmitter \"B 2\"\ntransmitter via"
+
+test "a list of transmitters ends at the next clause" {
+  phrase = phrase_of(
+    "{daily} except on off{each(",", " and", "")} VIA \"B 2\" and A{each(",", "")} only on repairs",
+    three,
+  )
+  expect phrase.via == Set.of([0, 1])
+  expect days_of_may(phrase.except_on) == [1, 3]
+  expect phrase.only_on is some(dates) and days_of_may(dates) == [3, 4, 5]
+}
+
+test "bad lists of transmitters" {
+  expect message_of(daily, three) == "'x' needs 'via' and the transmitters that carry it"
+  expect message_of("{daily} via A, a", three) == "there's no transmitter named 'a'"
+  expect message_of("{daily} via \"B 2\", A, \"B  2\"", three)
+    == "'B  2' is already listed after 'via'"
+  expect message_of("{daily} via A, via \"B 2\"", three) == "the phrase already says 'via'"
+  expect message_of("{daily} via{each("", " A,")}", three)
+    == "expected the name of a transmitter, but the statement ends"
+  expect message_of("{daily} via A unless", three)
+    == "expected 'except on', 'only on', 'if skipped', 'if repeated' or 'via', but found 'unless'"
+}
+
+test "with no transmitters, 'via' is a name like any other" {
+  rest = each("", ", off", " and off", " if skipped cancel")
+  phrase = phrase_of("{daily} except on off, via{rest}", "dates via: 2027-05-09")
+  expect days_of_may(phrase.except_on) == [1, 3, 9]
+  expect message_of("{daily} via A")
+    == "expected 'except on', 'only on', 'if skipped' or 'if repeated', but found 'via'"
+}
+
+test "with transmitters, 'via' is still a name where it can't be a clause" {
+  phrase = phrase_of(
+    daily + each(
+      " except on off, via, via A, via",
+      " via via, A, except on off and via",
+      " via A, via and except on via, off",
+      " except on off, \"via\" via A, \"via\" if skipped cancel",
+    ),
+    "{three}\ndates via: 2027-05-09",
+  )
+  expect days_of_may(phrase.except_on) == [1, 3, 9] and phrase.via == Set.of([0, 2])
 }

@@ -134,6 +134,10 @@ pub fn Statement.is_next(self, keywords: Str) -> Bool {
   true
 }
 
+pub fn Statement.is_last(self, keyword: Str) -> Bool {
+  @next == @words.size - 1 and @is_next(keyword)
+}
+
 // Steps over all of these keywords, or else none of them.
 pub fn Statement.eat(edit self, keywords: Str) -> Bool {
   if not @is_next(keywords) { return false }
