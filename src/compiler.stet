@@ -3,22 +3,29 @@ part proofs/compiler
 
 import ./calendar { DateRange, Day, date_text }
 import ./definitions { DefinedZone, Definitions }
+import ./listings { Listing }
 import ./names { appearance }
-import ./phrases { Phrase }
+import ./phrases { Phrase, TroubledDays }
 import ./programs
 import ./rows { Row, are_fewest }
 import ./slots { Edge, Trouble }
 import ./statements { Place, Report, Statement }
+import ./transmitters { Request, Transmitter }
 
 pub data SourceFile { name: Text, text: Text }
 
-pub data Schedule { rows: List<Row>, warnings: List<Report> }
+pub data Schedule { listing: Listing, warnings: List<Report> }
 
 pub data Errors { reports: List<Report> }
 
 data Program { place: Place, phrase: Phrase }
 
-type Source { season: DateRange, zones: List<DefinedZone>, programs: List<Program> }
+type Source {
+  season: DateRange,
+  zones: List<DefinedZone>,
+  transmitters: List<Transmitter>,
+  programs: List<Program>,
+}
   claim have_own_names(@programs)
 
 spec fn have_own_names(all: [Program]) -> Bool {
@@ -52,21 +59,18 @@ spec fn has_fewest_each(rows: [Row], all: [Program]) -> Bool {
   }
 }
 
-spec fn has_row(rows: [Row], name: Str) -> Bool {
-  any row in rows { row.phrase == name }
-}
-
 // The files count as one source, whose statements may come in any order. Each stage reports all of
 // its errors, and the next doesn't run after any, since it would only report their consequences.
 pub fn compile(files: [SourceFile]) -> Schedule {
   require not files.is_empty()
 
   claim if succeeds {
-    read_source(files) returns source and are_rows_of(result.rows, source.programs, source.season)
+    read_source(files) returns source
+      and (result.listing is :plain(_)) == source.transmitters.is_empty()
   }
 
-  claim if succeeds and read_source(files) returns source {
-    has_fewest_each(result.rows, source.programs)
+  claim if succeeds and read_source(files) returns source and result.listing is :plain(rows) {
+    are_rows_of(rows, source.programs, source.season) and has_fewest_each(rows, source.programs)
   }
 
   claim if read_source(files) returns source {
@@ -97,15 +101,20 @@ pub fn compile(files: [SourceFile]) -> Schedule {
   // No program is off the air all season without a word.
   claim if succeeds and read_source(files) returns source {
     every program in source.programs {
-      has_row(result.rows, program.phrase.name) or result.warnings.has(program.no_broadcasts())
+      result.listing.has_row(program.phrase.name) or result.warnings.has(program.no_broadcasts())
     }
   }
 
   source = read_source(files)
   refuse_stale_zones(source)
-  rows = lower_programs(source.programs, source.season)
-  warnings = warnings_for(source, rows)
-  Schedule { rows, warnings }
+  listing: Listing = if source.transmitters.is_empty() {
+    :plain(lower_programs(source.programs, source.season))
+  } else {
+    :by_transmitter(transmitters.book(source.transmitters, requests_of(source)))
+  }
+
+  warnings = warnings_for(source, listing)
+  Schedule { listing, warnings }
 }
 
 spec fn are_read_from(found: [Program], written: [Statement]) -> Bool {
@@ -125,6 +134,7 @@ fn read_source(files: [SourceFile]) -> Source {
   Source {
     season,
     zones: definitions.all_zones(),
+    transmitters: definitions.transmitters,
     programs: read_programs(all.filter(statement => statement.is_next("program")), definitions),
   }
 }
@@ -261,10 +271,7 @@ fn lower_programs(all: [Program], season: DateRange) -> List<Row> {
     invariant if errors.is_empty() { has_fewest_each(rows, all[..at]) }
 
     own_rows = program.phrase.lower(season) catch troubled {
-      for (day, trouble) in troubled.days {
-        errors.push(program.report_on(day, explanation(trouble)))
-      }
-
+      errors.append(program.reports_of(troubled))
       continue
     }
 
@@ -277,13 +284,31 @@ fn lower_programs(all: [Program], season: DateRange) -> List<Row> {
   rows
 }
 
-fn warnings_for(source: Source, rows: [Row]) -> List<Report> {
-  claim every program in source.programs {
-    has_row(rows, program.phrase.name) or result.has(program.no_broadcasts())
+fn requests_of(source: Source) -> List<Request> {
+  var requests = List<Request>(), errors = List<Report>()
+  for program in source.programs {
+    minutes = program.phrase.minutes(source.season) catch troubled {
+      errors.append(program.reports_of(troubled))
+      continue
+    }
+
+    requests.push(Request { name: program.phrase.name, minutes, via: program.phrase.via })
   }
 
-  var on_air = Set<Text>()
-  for row in rows { on_air.add(row.phrase) }
+  fail_if_any(errors)
+  requests
+}
+
+fn Program.reports_of(self, troubled: TroubledDays) -> List<Report> {
+  troubled.days.map(((day, trouble)) => @report_on(day, explanation(trouble)))
+}
+
+fn warnings_for(source: Source, listing: Listing) -> List<Report> {
+  claim every program in source.programs {
+    listing.has_row(program.phrase.name) or result.has(program.no_broadcasts())
+  }
+
+  on_air = listing.programs()
   source.programs.flat_map(program => {
     if not on_air.has(program.phrase.name) { return [program.no_broadcasts()] }
     program.length_warnings(source.season)

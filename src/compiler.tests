@@ -1,3 +1,5 @@
+import ./helpers { plain_rows }
+
 const clocks = SourceFile {
   name: "clocks",
   text: """
@@ -16,7 +18,7 @@ fn errors_of(text: Str, others: [SourceFile] = [clocks]) -> List<Text> {
 
 test "rows follow the order of the programs, which may use what a later file defines" {
   text = "program b: daily at 20:00 for an hour in Berlin\nprogram a: daily at 20:00 for an hour in Berlin"
-  rows = compile([SourceFile { name: "in", text }, clocks]).rows
+  rows = plain_rows(compile([SourceFile { name: "in", text }, clocks]))
   expect rows.map(row => row.phrase) == ["b", "b", "b", "a", "a", "a"]
 }
 
@@ -173,4 +175,13 @@ test "each of both clocks' broadcasts is judged, but no warning is given twice" 
     == changes.map(
       change => "in:2: 'a' of 2027-06-01 is {change}, because the clocks change during it"
     )
+}
+
+test "a time in doubt, or a change of length, isn't repeated for each transmitter" {
+  night = "transmitter A\ntransmitter B\nprogram a: daily from 01:00 to"
+  rest = "in Berlin, via B, A, only on 2027-03-28"
+  expect warnings_of("{night} 04:00 {rest}")
+    == ["in:3: 'a' of 2027-03-28 is 60 minutes shorter, because the clocks change during it"]
+  expect errors_of("{night} 02:30 {rest}")
+    == errors_of("\n\nprogram a: daily from 01:00 to 02:30 in Berlin, only on 2027-03-28")
 }

@@ -1,6 +1,13 @@
 // Lets tests write dates and times as people do, and count the rows that some days need.
 import ./calendar { DateRange, Day, Minute, TimeOfDay }
 import ./clocks { Zone }
+import ./compiler { Schedule }
+import ./rows { Row }
+
+pub fn plain_rows(schedule: Schedule) -> List<Row> {
+  :plain(rows) = schedule.listing else panic("a test's source has transmitters")
+  rows
+}
 
 pub fn date(text: Str) -> Day {
   calendar.parse_date(text) else panic("a test has a bad date")

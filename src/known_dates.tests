@@ -1,5 +1,6 @@
 // A season is only compiled by clock tables that reach as far as it does.
 import ./compiler { SourceFile }
+import ./helpers { plain_rows }
 import ./rows { Row }
 
 type Year = Int where 2026 <= it <= 2028
@@ -74,7 +75,7 @@ fn rows_by_table_of(first_year: Int, last_year: Int, season: [Date; 2]) -> List<
     text += ", +02:00 from {year}-03-28 01:00 UTC, +01:00 from {year}-10-28 01:00 UTC"
   }
 
-  (compiler.compile([SourceFile { name: "in", text }]) catch _ { return none }).rows
+  plain_rows(compiler.compile([SourceFile { name: "in", text }]) catch _ { return none })
 }
 
 test "a table that lacks some years gives the rows of the full table, or none" (

@@ -2,8 +2,8 @@
 import cli
 import io
 import ./compiler { SourceFile }
+import ./listings { Listing }
 import ./output
-import ./rows { Row }
 import ./statements { Report }
 
 // Compiles programs in their listeners' local time into transmitter rows in universal time.
@@ -29,10 +29,10 @@ fn print_warnings(warnings: [Report]) {
   for report in warnings { io.print_error(warning_line(report)) }
 }
 
-fn print_table(rows: [Row]) {
-  claim if succeeds { io.printed() == output.as_table(rows).bytes }
+fn print_table(listing: Listing) {
+  claim if succeeds { io.printed() == output.as_table(listing).bytes }
 
-  io.with_stdout(add => add(output.as_table(rows)))
+  io.with_stdout(add => add(output.as_table(listing)))
 }
 
 fn main() -> u8 {
@@ -46,8 +46,8 @@ fn main() -> u8 {
   }
 
   // What it prints is the table of all the rows that were compiled.
-  claim before print_table(rows) {
-    last compiler.compile returned compiled and rows == compiled.rows
+  claim before print_table(listing) {
+    last compiler.compile returned compiled and listing == compiled.listing
   }
 
   // A table never comes without its warnings.
@@ -78,7 +78,7 @@ fn main() -> u8 {
   }
 
   print_warnings(schedule.warnings)
-  print_table(schedule.rows) catch e {
+  print_table(schedule.listing) catch e {
     return io.report(3, "airtime: the output is incomplete: {e}")
   }
 

@@ -228,3 +228,51 @@ test "a broadcast that a treatment cuts to one minute gets a warning" with scena
     }
   })
 }
+
+// It has the example's clocks.
+fn run_season(text: Str, options: Str = "") -> CommandResult {
+  write_file("season", text)
+  run_command("{options} clocks season".trim())
+}
+
+test "rows follow the order of the transmitters, and name them" with scenarios {
+  season = """
+    season: 2027-03-28 to 2027-10-30
+    transmitter Nauen: 5 minutes between programs
+    transmitter "Ascension Two"
+    program Late: Mondays at 7:30 pm for 28 minutes in "New York", via "Ascension Two", Nauen
+    program Daybreak: Tuesdays at 05:48 for 30 minutes in Kathmandu, via Nauen
+    program Hills: Tuesdays at 05:43 for 30 minutes in Kathmandu, via "Ascension Two"
+    """
+  with_tool(() => {
+    expect run_season(season) == CommandResult {
+      stdout: """
+        first       last        days     start  stop   transmitter    program
+        2027-03-29  2027-10-25  M......  23:30  23:58  Nauen          Late
+        2027-03-30  2027-10-26  .T.....  00:03  00:33  Nauen          Daybreak
+        2027-03-29  2027-10-25  M......  23:30  23:58  Ascension Two  Late
+        2027-03-29  2027-10-25  M......  23:58  24:00  Ascension Two  Hills
+        2027-03-30  2027-10-26  .T.....  00:00  00:28  Ascension Two  Hills
+
+        """,
+    }
+
+    expect run_season("season: 2027-03-28\ntransmitter Idle")
+      == CommandResult { stdout: "first  last  days  start  stop  transmitter  program\n" }
+  })
+}
+
+test "once there's a transmitter, every program needs 'via'" with scenarios {
+  season = """
+    season: 2027-03-28 to 2027-10-30
+    transmitter Nauen
+    program News: daily at 19:00 for 30 minutes in Berlin, via Nauen
+    program Music: daily at 21:00 for an hour in Berlin
+    """
+  with_tool(() => {
+    expect run_season(season) == CommandResult {
+      exit_code: 1,
+      stderr: "season:4: 'Music' needs 'via' and the transmitters that carry it\n",
+    }
+  })
+}

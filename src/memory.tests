@@ -2,6 +2,7 @@
 import tasks
 import ./calendar { date_text }
 import ./compiler { SourceFile }
+import ./helpers { plain_rows }
 
 const count = 1000
 
@@ -21,7 +22,7 @@ fn count_rows(programs: Str) -> Int {
     {programs}
     """
   tasks.isolated(limits: tasks.Limits { memory: text.size * 100 }, () => {
-    compiler.compile([SourceFile { name: "in", text }]).rows.size
+    plain_rows(compiler.compile([SourceFile { name: "in", text }])).size
   })
 }
 

@@ -198,7 +198,7 @@ fn expect_agreement(service: Service) {
   expect verdicts.flat_map(each => each.errors) == []
   expect schedule.warnings.map(report => report.text()) == verdicts.flat_map(each => each.warnings)
 
-  rows = output.as_table(schedule.rows).lines()[1..].map(read_row)
+  rows = output.as_table(schedule.listing).lines()[1..].map(read_row)
   own_rows = List.filled_by(verdicts.size, at => rows.filter(row => row.name == "p{at + 1}"))
   expect rows == own_rows.flat_map(each => each)
   for at, own in own_rows {

@@ -109,7 +109,17 @@ pub fn Phrase.lower(self, season: DateRange) -> List<Row> {
   claim if succeeds { rows.are_fewest(result) }
   claim fails == @has_trouble_in(season)
 
-  rows.fold(@name, pieces.split_at_midnight(MinuteSet.of(@expand(season))))
+  rows.fold(@name, pieces.split_at_midnight(@minutes(season)))
+}
+
+pub fn Phrase.minutes(self, season: DateRange) -> MinuteSet {
+  claim if succeeds {
+    every minute: Int { is_in(result.spans, minute) == @describes(season, minute) }
+  }
+
+  claim fails == @has_trouble_in(season)
+
+  MinuteSet.of(@expand(season))
 }
 
 fn Phrase.expand(self, season: DateRange) -> List<Span> {

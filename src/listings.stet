@@ -1,0 +1,34 @@
+// All the rows of a table.
+import ./rows { Row }
+import ./transmitters { Timetable }
+
+// Plain rows don't say which transmitter carries them.
+pub type Listing = plain(List<Row>) | by_transmitter(List<Timetable>)
+
+pub spec fn Listing.has_row(self, name: Str) -> Bool {
+  match self {
+    :plain(rows) => any row in rows { row.phrase == name }
+    :by_transmitter(timetables) => any timetable in timetables {
+      any row in timetable.rows { row.phrase == name }
+    }
+  }
+}
+
+pub fn Listing.programs(self) -> Set<Text> {
+  claim every name: Text { result.has(name) == @has_row(name) }
+
+  match self {
+    :plain(rows) => programs_in(rows)
+    :by_transmitter(timetables) => {
+      var names = Set<Text>()
+      for timetable in timetables { names.add_all(programs_in(timetable.rows)) }
+      names
+    }
+  }
+}
+
+fn programs_in(rows: [Row]) -> Set<Text> {
+  var names = Set<Text>()
+  for row in rows { names.add(row.phrase) }
+  names
+}
