@@ -1,9 +1,31 @@
 // All the rows of a table.
+import ./names { appearance }
 import ./rows { Row }
 import ./transmitters { Timetable }
 
 // Plain rows don't say which transmitter carries them.
 pub type Listing = plain(List<Row>) | by_transmitter(List<Timetable>)
+
+// The rows of the transmitter whose name looks like this one, if there is one.
+pub fn Listing.only(self, transmitter: Str) -> Listing? {
+  claim (result is none) == match self {
+    :plain(_) => true
+    :by_transmitter(timetables) => every timetable in timetables {
+      appearance(timetable.transmitter) != appearance(transmitter)
+    }
+  }
+
+  claim if result is some(chosen) {
+    chosen is :plain(rows) and self is :by_transmitter(timetables) and any timetable in timetables {
+      appearance(timetable.transmitter) == appearance(transmitter) and timetable.rows == rows
+    }
+  }
+
+  :by_transmitter(timetables) = self else return none
+  looks = appearance(transmitter)
+  found = try timetables.first_where(timetable => appearance(timetable.transmitter) == looks)
+  Listing.plain(found.rows)
+}
 
 pub spec fn Listing.has_row(self, name: Str) -> Bool {
   match self {

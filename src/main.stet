@@ -1,17 +1,21 @@
 // The command: reads the source files, and prints their rows or their errors.
 import cli
 import io
+import system
 import ./compiler { SourceFile }
 import ./listings { Listing }
 import ./output
 import ./statements { Report }
 
 // Compiles programs in their listeners' local time into transmitter rows in universal time.
-data Options { files: Files }
+data Options {
+  files: Files,
+  transmitter: Text?,  // print only this transmitter's rows
+}
 
 type Files = List<cli.File> where it.size > 0
 
-Options is cli.Cli { files as "FILE" }
+Options is cli.Cli { files as "FILE", transmitter as "--transmitter NAME" }
 
 fn read_source(file: cli.File) -> SourceFile {
   SourceFile { name: file.text(), text: io.read_text(file.path()) }
@@ -35,6 +39,10 @@ fn print_table(listing: Listing) {
   io.with_stdout(add => add(output.as_table(listing)))
 }
 
+spec fn Options.asks_for(self, compiled: Listing, printed: Listing) -> Bool {
+  if @transmitter is some(name) { compiled.only(name) == printed } else { compiled == printed }
+}
+
 fn main() -> u8 {
   // A source with an error gives no rows at all, so a partial schedule never reaches a transmitter.
   claim before io.with_stdout(_) { compiler.compile returned _ }
@@ -45,9 +53,11 @@ fn main() -> u8 {
     last cli.read<Options> returned named and sources.size == named.files.size
   }
 
-  // What it prints is the table of all the rows that were compiled.
+  // What it prints is the table of all the compiled rows, or of the named transmitter's.
   claim before print_table(listing) {
-    last compiler.compile returned compiled and listing == compiled.listing
+    last cli.read<Options> returned named
+      and last compiler.compile returned compiled
+      and named.asks_for(compiled.listing, listing)
   }
 
   // A table never comes without its warnings.
@@ -59,7 +69,15 @@ fn main() -> u8 {
 
   // It doesn't give up without cause, and exits with 0 once the table is out.
   claim compiler.compile called or cli.report called or read_source failed
-  claim after compiler.compile(_) returned _ { print_table called }
+  claim after compiler.compile(_) returned _ { print_table called or Listing.only returned none }
+  claim if Listing.only returned none { result == 2 }
+  claim before Listing.only(listing, name) {
+    last cli.read<Options> returned named
+      and last compiler.compile returned compiled
+      and named.transmitter == name
+      and listing == compiled.listing
+  }
+
   claim if print_table returned _ { result == 0 }
 
   // Exit code 0 never hides an error. It means that there's a table, unless help was asked for.
@@ -78,7 +96,16 @@ fn main() -> u8 {
   }
 
   print_warnings(schedule.warnings)
-  print_table(schedule.listing) catch e {
+  listing = if options.transmitter is some(name) {
+    schedule.listing.only(name) else return io.report(
+      2,
+      "airtime: there's no transmitter named '{system.unquoted_line(name)}'",
+    )
+  } else {
+    schedule.listing
+  }
+
+  print_table(listing) catch e {
     return io.report(3, "airtime: the output is incomplete: {e}")
   }
 

@@ -276,3 +276,38 @@ test "once there's a transmitter, every program needs 'via'" with scenarios {
     }
   })
 }
+
+test "--transmitter prints one's rows in six columns, and every warning" with scenarios {
+  season = """
+    season: 2027-07-01
+    transmitter Nauen
+    transmitter S\u{e3}o
+    transmitter Idle
+    program News: daily at 19:00 for 30 minutes in Berlin, via Nauen, S\u{e3}o
+    program Music: daily at 21:00 for an hour in Berlin, via Nauen
+    program Special: daily at 21:00 for an hour in Berlin, via Nauen, only on 2026-07-01
+    """
+  stderr = "warning: season:7: 'Special' has no broadcasts this season\n"
+  with_tool(() => {
+    expect run_season(season, "--transmitter {each("S\u{e3}o", "Sa\u{303}o")}") == CommandResult {
+      stdout: heading + "2027-07-01  2027-07-01  ...T...  17:00  17:30  News\n",
+      stderr,
+    }
+
+    expect run_season(season, "--transmitter Idle")
+      == CommandResult { stdout: "first  last  days  start  stop  program\n", stderr }
+    expect run_season(season, "--transmitter nauen") == CommandResult {
+      exit_code: 2,
+      stderr: stderr + "airtime: there's no transmitter named 'nauen'\n",
+    }
+  })
+}
+
+test "an unknown --transmitter only matters if the source compiles" with scenarios {
+  with_tool(() => {
+    expect run_command("--transmitter Nauen clocks summer")
+      == CommandResult { exit_code: 2, stderr: "airtime: there's no transmitter named 'Nauen'\n" }
+    expect run_command("--transmitter Nauen clocks") == run_command("clocks")
+    expect run_command("clocks").exit_code == 1
+  })
+}
