@@ -87,3 +87,9 @@ pub fn date_text(day: Day) -> Text { "{time.Date.from_day_number(day)}" }
 pub fn time_text(minutes: TimeOfDay) -> Text {
   "{(minutes / 60).zero_pad(2)}:{(minutes % 60).zero_pad(2)}"
 }
+
+pub fn day_of(minute: Minute) -> Day { minute.floor_div(minutes_per_day) }
+
+pub fn minute_text(minute: Minute) -> Text {
+  "{date_text(day_of(minute))} {time_text(minute.floor_mod(minutes_per_day))}"
+}

@@ -1,7 +1,8 @@
 // From the text of the source files to the rows.
 part proofs/compiler
 
-import ./calendar { DateRange, Day, date_text }
+import ./calendar { DateRange, Day, date_text, day_of, minute_text }
+import ./clashes { Clash }
 import ./definitions { DefinedZone, Definitions }
 import ./listings { Listing }
 import ./names { appearance }
@@ -10,7 +11,7 @@ import ./programs
 import ./rows { Row, are_fewest }
 import ./slots { Edge, Trouble }
 import ./statements { Place, Report, Statement }
-import ./transmitters { Request, Transmitter }
+import ./transmitters { Request, Timetable, Transmitter }
 
 pub data SourceFile { name: Text, text: Text }
 
@@ -59,6 +60,10 @@ spec fn has_fewest_each(rows: [Row], all: [Program]) -> Bool {
   }
 }
 
+spec fn Source.has_clash(self) -> Bool {
+  requests_of(self) returns requests and not (transmitters.book(@transmitters, requests) returns _)
+}
+
 // The files count as one source, whose statements may come in any order. Each stage reports all of
 // its errors, and the next doesn't run after any, since it would only report their consequences.
 pub fn compile(files: [SourceFile]) -> Schedule {
@@ -74,10 +79,11 @@ pub fn compile(files: [SourceFile]) -> Schedule {
   }
 
   claim if read_source(files) returns source {
-    fails == any program in source.programs {
-      not program.phrase.slot.zone.is_known_for(source.season)
-        or program.phrase.has_trouble_in(source.season)
-    }
+    fails
+      == (source.has_clash() or any program in source.programs {
+        not program.phrase.slot.zone.is_known_for(source.season)
+          or program.phrase.has_trouble_in(source.season)
+      })
   }
 
   // There are no rows for a season with a day on which a program's clocks aren't known.
@@ -110,7 +116,7 @@ pub fn compile(files: [SourceFile]) -> Schedule {
   listing: Listing = if source.transmitters.is_empty() {
     :plain(lower_programs(source.programs, source.season))
   } else {
-    :by_transmitter(transmitters.book(source.transmitters, requests_of(source)))
+    :by_transmitter(book_programs(source))
   }
 
   warnings = warnings_for(source, listing)
@@ -282,6 +288,23 @@ fn lower_programs(all: [Program], season: DateRange) -> List<Row> {
 
   fail_if_any(errors)
   rows
+}
+
+fn book_programs(source: Source) -> List<Timetable> {
+  requests = requests_of(source)
+  transmitters.book(source.transmitters, requests) catch found {
+    fail Errors { reports: found.clashes.map(((at, clash)) => clash_report(source, at, clash)) }
+  }
+}
+
+fn clash_report(source: Source, transmitter: Int, clash: Clash) -> Report {
+  (later, earlier) = (source.programs[clash.later], source.programs[clash.earlier])
+  Report {
+    place: later.place,
+    message: "'{later.phrase.name}' clashes with '{earlier.phrase.name}' "
+      + "on '{source.transmitters[transmitter].name}', "
+      + "first at {minute_text(clash.first)} UTC and last on {date_text(day_of(clash.last))}",
+  }
 }
 
 fn requests_of(source: Source) -> List<Request> {

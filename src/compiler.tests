@@ -185,3 +185,22 @@ test "a time in doubt, or a change of length, isn't repeated for each transmitte
   expect errors_of("{night} 02:30 {rest}")
     == errors_of("\n\nprogram a: daily from 01:00 to 02:30 in Berlin, only on 2027-03-28")
 }
+
+test "clashes follow the order of programs and then of transmitters, and other errors hide them" {
+  text = """
+    transmitter B
+    transmitter A
+    program c: daily at noon for an hour in Berlin, via A, B
+    program b: Fridays at 12:30 for an hour in Berlin, via A
+    program a: Sundays at noon for a minute in Berlin, via A, B
+    """
+  expect errors_of(text) == [
+    "in:4: 'b' clashes with 'c' on 'A', first at 2027-01-01 11:30 UTC and last on 2027-12-31",
+    "in:5: 'a' clashes with 'c' on 'B', first at 2027-01-03 11:00 UTC and last on 2027-12-26",
+    "in:5: 'a' clashes with 'c' on 'A', first at 2027-01-03 11:00 UTC and last on 2027-12-26",
+  ]
+
+  in_doubt = errors_of("{text}\nprogram d: daily at 02:30 for an hour in Berlin, via A")
+  expect in_doubt.map(error => copy error[..23])
+    == ["in:6: 'd' of 2027-03-28", "in:6: 'd' of 2027-10-31"]
+}

@@ -311,3 +311,36 @@ test "an unknown --transmitter only matters if the source compiles" with scenari
     expect run_command("clocks").exit_code == 1
   })
 }
+
+test "a gap of less than the changeover is a clash, across midnight too" with scenarios {
+  season = """
+    season: 2027-03-28 to 2027-10-30
+    transmitter Nauen: 5 minutes between programs
+    program Late: Mondays at 7:30 pm for 28 minutes in "New York", via Nauen
+    program Daybreak: Tuesdays at 05:47 for 30 minutes in Kathmandu, via Nauen
+    """
+  with_tool(() => {
+    expect run_season(season) == CommandResult {
+      exit_code: 1,
+      stderr: "season:4: 'Daybreak' clashes with 'Late' on 'Nauen', "
+        + "first at 2027-03-30 00:02 UTC and last on 2027-10-26\n",
+    }
+  })
+}
+
+test "a clash on one transmitter means no rows for another" with scenarios {
+  season = """
+    season: 2027-01-01 to 2027-03-27
+    transmitter Nauen
+    transmitter Issoudun
+    program News: weekdays at 19:00 for 30 minutes in Berlin, via Nauen, Issoudun
+    program Mailbag: weekdays at 2 pm for 30 minutes in "New York", via Nauen
+    """
+  with_tool(() => {
+    expect run_season(season, "--transmitter Issoudun") == CommandResult {
+      exit_code: 1,
+      stderr: "season:5: 'Mailbag' clashes with 'News' on 'Nauen', "
+        + "first at 2027-03-15 18:00 UTC and last on 2027-03-26\n",
+    }
+  })
+}

@@ -46,3 +46,7 @@ pub fn MinuteSet.has(self, minute: Int) -> Bool {
   next = @spans.partition_point(span => span.stop <= minute)
   next < @spans.size and @spans[next].has(minute)
 }
+
+pub fn MinuteSet.last_starting_before(self, minute: Int) -> Span? {
+  @spans.get(@spans.partition_point(span => span.start < minute) - 1)
+}
