@@ -1,6 +1,7 @@
 // From the text of the source files to the rows.
-part proofs/compiler
+part precedence, proofs/compiler
 
+import graph
 import ./calendar { DateRange, Day, date_text, day_of, minute_text }
 import ./clashes { Clash }
 import ./definitions { DefinedZone, Definitions }
@@ -26,6 +27,7 @@ type Source {
   zones: List<DefinedZone>,
   transmitters: List<Transmitter>,
   programs: List<Program>,
+  precedence: Precedence,
 }
   claim have_own_names(@programs)
 
@@ -137,11 +139,14 @@ fn read_source(files: [SourceFile]) -> Source {
   all = split_files(files)
   definitions = read_definitions(all.filter(statement => not statement.is_next("program")))
   season = definitions.season else fail Errors { reports: [missing_season(files[0])] }
+  found = read_programs(all.filter(statement => statement.is_next("program")), definitions)
+  precedence = read_precedence(found)
   Source {
     season,
     zones: definitions.all_zones(),
     transmitters: definitions.transmitters,
-    programs: read_programs(all.filter(statement => statement.is_next("program")), definitions),
+    programs: found,
+    precedence,
   }
 }
 

@@ -204,3 +204,51 @@ test "clashes follow the order of programs and then of transmitters, and other e
   expect in_doubt.map(error => copy error[..23])
     == ["in:6: 'd' of 2027-03-28", "in:6: 'd' of 2027-10-31"]
 }
+
+// The programs are never on at the same time, and start on line 4.
+fn with_clauses(programs: [(Str, Str)]) -> Text {
+  var text = "transmitter A\ntransmitter B\ntransmitter C"
+  for at, (name, clauses) in programs {
+    text += "\nprogram {name}: daily at {at + 1} pm for an hour in Berlin, {clauses}"
+  }
+
+  text
+}
+
+test "a program may give way to earlier and later ones, by any spelling" {
+  expect errors_of(with_clauses([
+    ("\"a 1\"", "via A, B"),
+    ("b", "gives way to \"a  1\" and c, via B, C"),
+    ("c", "via C, A, gives way to \"a 1\""),
+  ])) == []
+}
+
+test "a program can't give way to one that's unknown, listed twice or never on its transmitters" {
+  expect errors_of(with_clauses([
+    ("a", "via A, gives way to c,\n  D"),
+    ("b", "via B, gives way to c"),
+    ("c", "via A, C"),
+  ]))
+    == [
+      "in:5: there's no program named 'D'",
+      "in:6: 'b' gives way to 'c', but they share no transmitter",
+    ]
+  expect errors_of(with_clauses([("a", "via A, gives way to b, \" b\""), ("b", "via A")]))
+    == ["in:4: ' b' is already listed after 'gives way to'"]
+}
+
+test "each program on a circle is reported, even if no transmitter carries them all" {
+  expect errors_of(with_clauses([
+    ("outside", "via A, gives way to a"),
+    ("a", "via A, B, gives way to self, b"),
+    ("b", "via B, C, gives way to c"),
+    ("c", "via C, A, gives way to a"),
+    ("self", "via A, gives way to self"),
+  ]))
+    == [
+      "in:5: 'a' gives way to 'b', which makes a circle",
+      "in:6: 'b' gives way to 'c', which makes a circle",
+      "in:7: 'c' gives way to 'a', which makes a circle",
+      "in:8: 'self' gives way to 'self', which makes a circle",
+    ]
+}

@@ -344,3 +344,19 @@ test "a clash on one transmitter means no rows for another" with scenarios {
     }
   })
 }
+
+test "two programs can't give way to each other" with scenarios {
+  season = """
+    season: 2027-03-28 to 2027-10-30
+    transmitter Nauen
+    program News: daily at 19:00 for 30 minutes in Berlin, via Nauen, gives way to Music
+    program Music: daily at 21:00 for an hour in Berlin, via Nauen, gives way to News
+    """
+  with_tool(() => {
+    expect run_season(season) == CommandResult {
+      exit_code: 1,
+      stderr: "season:3: 'News' gives way to 'Music', which makes a circle\n"
+        + "season:4: 'Music' gives way to 'News', which makes a circle\n",
+    }
+  })
+}

@@ -5,6 +5,7 @@ import ./pieces
 import ./rows { Row }
 import ./slots { Slot, Trouble }
 import ./spans { MinuteSet, Span, is_in }
+import ./statements { Mention }
 
 fn span_of(range: DateRange) -> Span {
   claim every day: Day {
@@ -57,6 +58,7 @@ pub data Phrase {
   only_on: DateLists? = none,
   except_on: DateLists = DateLists {},
   via: Set<Int> = Set(),  // These are indexes of the source's transmitters.
+  gives_way_to: List<Mention> = [],
 }
 
 // What the weekdays, `except on` and `only on` mean. Each of them can only take days away.

@@ -2,17 +2,19 @@
 import ./calendar { DateRange }
 import ./clocks { DoubtKind }
 import ./definitions { Definitions }
+import ./names { appearance }
 import ./phrases { DateLists, Dates, Phrase }
 import ./slots { Ending, Slot, StartTime, Treatment }
-import ./statements { Report, Statement }
+import ./statements { Mention, Report, Statement }
 import ./values
 
-table Clause  | words: Str    | needs_transmitters: Bool {
-  except_on   | "except on"   | false
-  only_on     | "only on"     | false
-  if_skipped  | "if skipped"  | false
-  if_repeated | "if repeated" | false
-  via         | "via"         | true
+table Clause   | words: Str     | needs_transmitters: Bool {
+  except_on    | "except on"    | false
+  only_on      | "only on"      | false
+  if_skipped   | "if skipped"   | false
+  if_repeated  | "if repeated"  | false
+  via          | "via"          | true
+  gives_way_to | "gives way to" | true
 }
 
 // A source with no transmitters is read as it was before there were any, when `via` was only a
@@ -46,6 +48,7 @@ pub fn read_phrase(edit statement: Statement, name: Str, definitions: Definition
       :if_skipped => phrase.slot.if_skipped = read_treatment(edit statement, :skipped)
       :if_repeated => phrase.slot.if_repeated = read_treatment(edit statement, :repeated)
       :via => phrase.via = read_via(edit statement, definitions)
+      :gives_way_to => phrase.gives_way_to = read_favored(edit statement, definitions)
     }
   }
 
@@ -159,6 +162,21 @@ fn read_via(edit statement: Statement, definitions: Definitions) -> Set<Int> {
 
     via.add(index)
     if not has_next_item(edit statement, definitions) { return via }
+  }
+}
+
+fn read_favored(edit statement: Statement, definitions: Definitions) -> List<Mention> {
+  var mentions = List<Mention>(), seen = Set<Text>()
+  loop {
+    mention = statement.mention("the name of a program")
+    looks = appearance(mention.name)
+    if seen.has(looks) {
+      fail mention.refusal("'{mention.name}' is already listed after 'gives way to'")
+    }
+
+    seen.add(looks)
+    mentions.push(mention)
+    if not has_next_item(edit statement, definitions) { return mentions }
   }
 }
 

@@ -106,7 +106,8 @@ test "bad lists of transmitters" {
   expect message_of("{daily} via{each("", " A,")}", three)
     == "expected the name of a transmitter, but the statement ends"
   expect message_of("{daily} via A unless", three)
-    == "expected 'except on', 'only on', 'if skipped', 'if repeated' or 'via', but found 'unless'"
+    == "expected 'except on', 'only on', 'if skipped', 'if repeated', 'via' or 'gives way to', "
+      + "but found 'unless'"
 }
 
 test "with no transmitters, 'via' is a name like any other" {

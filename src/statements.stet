@@ -160,6 +160,16 @@ pub fn Statement.name(edit self, what: Str) -> Text {
   word.text
 }
 
+// A name that can't be looked up until later.
+pub data Mention { name: Text, place: Place }
+
+pub fn Mention.refusal(self, message: Str) -> Report { Report { place: @place, message } }
+
+pub fn Statement.mention(edit self, what: Str) -> Mention {
+  name = @name(what)
+  Mention { name, place: Place { file: @file, line: @words[@next - 1].line } }
+}
+
 // Reports that the next word isn't what it should be.
 pub fn Statement.expected(self, what: Str) -> Report {
   word = @words.get(@next) else return @refusal("expected {what}, but the statement ends")
