@@ -26,8 +26,11 @@ pub fn DateRange.whole_years(self) -> DateRange {
 
 fn year_of(day: Day) -> time.Year { time.Date.from_day_number(day).year }
 
+pub const start_of_time = first_day * minutes_per_day
+pub const end_of_time = (last_day + 1) * minutes_per_day
+
 // The end of the last day is included, since a broadcast may stop there.
-pub type Minute = Int where first_day * minutes_per_day <= it <= (last_day + 1) * minutes_per_day
+pub type Minute = Int where start_of_time <= it <= end_of_time
 
 // An amount of time, which may be none.
 pub type Minutes = Int where 0 <= it <= total_minutes

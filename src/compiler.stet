@@ -314,13 +314,19 @@ fn clash_report(source: Source, transmitter: Int, clash: Clash) -> Report {
 
 fn requests_of(source: Source) -> List<Request> {
   var requests = List<Request>(), errors = List<Report>()
-  for program in source.programs {
+  for at, program in source.programs {
     minutes = program.phrase.minutes(source.season) catch troubled {
       errors.append(program.reports_of(troubled))
       continue
     }
 
-    requests.push(Request { name: program.phrase.name, minutes, via: program.phrase.via })
+    requests.push(Request {
+      name: program.phrase.name,
+      minutes,
+      via: program.phrase.via,
+      gives_way_to: source.precedence.gives_way_to[at],
+      rank: source.precedence.ranks[at],
+    })
   }
 
   fail_if_any(errors)
@@ -337,14 +343,24 @@ fn warnings_for(source: Source, listing: Listing) -> List<Report> {
   }
 
   on_air = listing.programs()
+  on_each = listing.programs_by_transmitter()
   source.programs.flat_map(program => {
     if not on_air.has(program.phrase.name) { return [program.no_broadcasts()] }
+    lost = program.phrase.via.filter(at => not on_each[at].has(program.phrase.name)).keys().sorted()
     program.length_warnings(source.season)
+      + lost.map(at => program.no_broadcasts_on(source.transmitters[at]))
   })
 }
 
 fn Program.no_broadcasts(self) -> Report {
   Report { place: @place, message: "'{@phrase.name}' has no broadcasts this season" }
+}
+
+fn Program.no_broadcasts_on(self, transmitter: Transmitter) -> Report {
+  Report {
+    place: @place,
+    message: "'{@phrase.name}' has no broadcasts on '{transmitter.name}' this season",
+  }
 }
 
 fn Program.length_warnings(self, season: DateRange) -> List<Report> {

@@ -252,3 +252,36 @@ test "each program on a circle is reported, even if no transmitter carries them 
       "in:8: 'self' gives way to 'self', which makes a circle",
     ]
 }
+
+test "a program is warned of each transmitter where it has nothing left, unless that's all of them" {
+  expect warnings_of("""
+    transmitter C
+    transmitter B
+    transmitter A
+    program some: daily from 01:00 to 04:00 in Berlin, via A, B, C, gives way to day, only on 2027-03-28
+    program all: daily from 01:00 to 04:00 in Berlin, via A, C, gives way to day, only on 2027-03-28
+    program day: daily at 00:00 for 24 hours in Berlin, via A, C
+    """)
+    == [
+      "in:4: 'some' of 2027-03-28 is 60 minutes shorter, because the clocks change during it",
+      "in:4: 'some' has no broadcasts on 'C' this season",
+      "in:4: 'some' has no broadcasts on 'A' this season",
+      "in:5: 'all' has no broadcasts this season",
+    ]
+}
+
+test "the longest changeover reaches from one end of the calendar to the other" {
+  text = """
+    season: 0000-01-01 to 9999-12-31
+    zone Here: +00:00
+    transmitter A: {calendar.total_minutes} minutes between programs
+    program last: daily at 23:59 for a minute in Here, only on 9999-12-31, via A
+    program first: daily at 00:00 for a minute in Here, only on 0000-01-01, via A
+    """
+  expect errors_of(text, others: []) == [
+    "in:5: 'first' clashes with 'last' on 'A', first at 9999-12-31 23:59 UTC and last on 9999-12-31",
+  ]
+  schedule = compile([SourceFile { name: "in", text: "{text}, gives way to last" }])
+  expect schedule.warnings.map(report => report.text())
+    == ["in:5: 'first' has no broadcasts this season"]
+}

@@ -49,6 +49,11 @@ pub fn Listing.programs(self) -> Set<Text> {
   }
 }
 
+pub fn Listing.programs_by_transmitter(self) -> List<Set<Text>> {
+  :by_transmitter(timetables) = self else return []
+  timetables.map(timetable => programs_in(timetable.rows))
+}
+
 fn programs_in(rows: [Row]) -> Set<Text> {
   var names = Set<Text>()
   for row in rows { names.add(row.phrase) }

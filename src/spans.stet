@@ -1,10 +1,15 @@
 // Stretches of time, and sets of minutes that are made of them.
-import ./calendar { Minute }
+import ./calendar { Minute, Minutes, end_of_time, start_of_time }
 
 // The minutes from `start` up to, but not including, `stop`.
 pub data Span { start: Minute, stop: Minute } where start < stop
 
 pub fn Span.has(self, minute: Int) -> Bool { @start <= minute < @stop }
+
+// It stops at the ends of the calendar, since no other span has minutes beyond them.
+pub fn Span.widened(self, margin: Minutes) -> Span {
+  Span { start: max(@start - margin, start_of_time), stop: min(@stop + margin, end_of_time) }
+}
 
 pub type MinuteSet { pub readonly spans: List<Span> }
   // The spans are in order, and no two overlap or touch.
@@ -49,4 +54,21 @@ pub fn MinuteSet.has(self, minute: Int) -> Bool {
 
 pub fn MinuteSet.last_starting_before(self, minute: Int) -> Span? {
   @spans.get(@spans.partition_point(span => span.start < minute) - 1)
+}
+
+pub fn MinuteSet.without(self, other: MinuteSet) -> MinuteSet {
+  MinuteSet.of(@spans.flat_map(span => span.without(other)))
+}
+
+fn Span.without(self, other: MinuteSet) -> List<Span> {
+  var kept = List<Span>(), start = @start
+  for at in other.spans.partition_point(cut => cut.stop <= @start)..other.spans.size {
+    cut = other.spans[at]
+    if cut.start >= @stop { break }
+    if start < cut.start { kept.push(Span { start, stop: cut.start }) }
+    start = cut.stop
+  }
+
+  if start < @stop { kept.push(Span { start, stop: @stop }) }
+  kept
 }

@@ -14,3 +14,23 @@ test "a set has just the minutes of its spans" (drawn: List<(Start, Length)>) {
     expect set.has(minute) == drawn.any(((start, length)) => start <= minute < start + length)
   }
 }
+
+fn set_of(drawn: [(Start, Length)]) -> MinuteSet {
+  MinuteSet.of(drawn.map(((start, length)) => Span { start, stop: start + length }))
+}
+
+test "taking one set from another leaves the rest" (
+  all: List<(Start, Length)>,
+  taken: List<(Start, Length)>,
+) {
+  left = set_of(all).without(set_of(taken))
+  for minute in -11..16 {
+    expect left.has(minute) == (set_of(all).has(minute) and not set_of(taken).has(minute))
+  }
+}
+
+test "a span is widened on both sides, as far as the calendar goes" {
+  span = Span { start: 10, stop: 20 }
+  expect span.widened(5) == Span { start: 5, stop: 25 }
+  expect span.widened(calendar.total_minutes) == Span { start: start_of_time, stop: end_of_time }
+}

@@ -3,13 +3,19 @@ import ./calendar { Minutes }
 import ./clashes { Clash }
 import ./pieces
 import ./rows { Row }
-import ./spans { MinuteSet }
+import ./spans { MinuteSet, Span }
 
 // Its `changeover` is how long it has to be off the air between two different programs.
 pub data Transmitter { name: Text, changeover: Minutes }
 
 // What a program asks for. Programs and transmitters go by their indexes in the source's order.
-pub data Request { name: Text, minutes: MinuteSet, via: Set<Int> }
+pub data Request {
+  name: Text,
+  minutes: MinuteSet,
+  via: Set<Int>,
+  gives_way_to: List<Int>,
+  rank: Int,  // It's higher than those of the programs that it gives way to.
+}
 
 pub data Timetable { transmitter: Text, rows: List<Row> }
 
@@ -21,7 +27,7 @@ pub fn book(all: [Transmitter], requests: [Request]) -> List<Timetable> {
   carried = programs_by_transmitter(all.size, requests)
   var timetables = List<Timetable>(), found = List<(Int, Clash)>()
   for at, transmitter in all {
-    aired = Map.of(carried[at], program => (program, requests[program].minutes))
+    aired = give_way(requests, carried[at], at, transmitter.changeover)
     clashes.refuse_any(aired, transmitter.changeover) catch own {
       found.append(own.list.map(clash => (at, clash)))
       continue
@@ -47,6 +53,39 @@ fn programs_by_transmitter(count: Size, requests: [Request]) -> List<List<Int>> 
   }
 
   carried
+}
+
+// What's left of each program that the transmitter carries.
+fn give_way(
+  requests: [Request],
+  carried: [Int],
+  transmitter: Int,
+  changeover: Minutes,
+) -> Map<Int, MinuteSet> {
+  var aired = Map<Int, MinuteSet>()
+  for program in carried.sorted_by(program => requests[program].rank) {
+    aired[program] = what_is_left(requests, program, aired, transmitter, changeover)
+  }
+
+  aired
+}
+
+fn what_is_left(
+  requests: [Request],
+  program: Int,
+  aired: Map<Int, MinuteSet>,
+  transmitter: Int,
+  changeover: Minutes,
+) -> MinuteSet {
+  request = requests[program]
+  var taken = List<Span>()
+  for favored in request.gives_way_to {
+    if not requests[favored].via.has(transmitter) { continue }
+    minutes = aired.get(favored) else panic("a program comes after those that it gives way to")
+    taken.append(minutes.spans.map(span => span.widened(changeover)))
+  }
+
+  if taken.is_empty() { request.minutes } else { request.minutes.without(MinuteSet.of(taken)) }
 }
 
 fn rows_of(requests: [Request], carried: [Int], aired: Map<Int, MinuteSet>) -> List<Row> {
