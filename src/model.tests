@@ -126,9 +126,9 @@ fn day_in(text: Str) -> Int {
   time.days_between(drawn.day_zero(), time.Date.parse(text) else panic("a bad date"))
 }
 
-data PrintedRow { name: Text, first: Int, last: Int, letters: Text, start: Int, stop: Int }
+pub data PrintedRow { name: Text, first: Int, last: Int, letters: Text, start: Int, stop: Int }
 
-fn read_row(line: Str) -> PrintedRow {
+pub fn read_row(line: Str) -> PrintedRow {
   [first, last, letters, start, stop, name] = line.words().list() else panic("a bad row")
   expect minutes_in(start) < minutes_in(stop) <= 1440
   PrintedRow {
@@ -142,7 +142,7 @@ fn read_row(line: Str) -> PrintedRow {
 }
 
 // Does what a transmitter would. A minute that's in two rows is listed twice.
-fn transmitted_minutes(rows: [PrintedRow]) -> List<Int> {
+pub fn transmitted_minutes(rows: [PrintedRow]) -> List<Int> {
   var minutes = List<Int>()
   for row in rows {
     for day in row.first..=row.last {
@@ -168,7 +168,7 @@ fn days_by_hours(minutes: [Int]) -> Map<(Int, Int), List<Int>> {
   days
 }
 
-fn expect_short_list(rows: [PrintedRow], minutes: [Int]) {
+pub fn expect_short_list(rows: [PrintedRow], minutes: [Int]) {
   expect rows.map(row => row.first * 1440 + row.start).is_sorted()
   for hours, days in days_by_hours(minutes) {
     alike = rows.filter(row => (row.start, row.stop) == hours)

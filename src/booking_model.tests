@@ -1,0 +1,139 @@
+// Compares the whole compiler, on sources with transmitters, with a slow model that asks of every
+// minute what's on. The model shares no code with it. Minutes count from Monday, March 1, 2027.
+import ./compiler { SourceFile }
+import ./drawn { date_of }
+import ./model { expect_short_list, read_row, transmitted_minutes }
+import ./output
+
+const days = 3
+
+// The programs are short and start near midnight, so that they often meet, tie or just miss.
+type Start = Int where -12 <= it <= 12
+type Length = Int where 1 <= it <= 15
+type Changeover = Int where 0 <= it <= 6
+
+// It may only give way to those with a higher priority, so that there's no circle.
+data Show {
+  start: Start,
+  length: Length,
+  is_off: [Bool; days],
+  is_on_first: Bool,
+  is_on_both: Bool,
+  priority: u8,
+  ignores: [Bool; 5],
+}
+
+type Shows = List<Show> where 2 <= it.size <= 5
+
+// If it `is_polite`, no program ignores one with a higher priority, and so nothing can clash.
+data Station { changeovers: [Changeover; 2], shows: Shows, is_polite: Bool }
+
+fn Show.uses(self, transmitter: Int) -> Bool { @is_on_both or @is_on_first == (transmitter == 0) }
+
+fn Station.gives_way(self, program: Int, other: Int) -> Bool {
+  (show, favored) = (@shows[program], @shows[other])
+  (show.priority, program) < (favored.priority, other)
+    and (@is_polite or not show.ignores[other])
+    and any transmitter in 0..2 { show.uses(transmitter) and favored.uses(transmitter) }
+}
+
+fn up_to(count: Int) -> List<Int> { List.filled_by(count, at => at) }
+
+fn clock(minute: Int) -> Text {
+  "{(minute.floor_mod(1440) / 60).zero_pad(2)}:{minute.floor_mod(60).zero_pad(2)}"
+}
+
+// Program p0 is on line 1, and so on.
+fn Station.text(self) -> Text {
+  var text = ""
+  for at, show in @shows {
+    text += "program p{at}: daily at {clock(show.start)} for {show.length} minutes in Here, via "
+    text += [1, 0].filter(each => show.uses(each)).map(each => "t{each}").join(", ")
+    favored = up_to(@shows.size).filter(other => @gives_way(at, other)).map(other => "p{other}")
+    if not favored.is_empty() { text += ", gives way to {favored.join(", ")}" }
+    off = up_to(days).filter(day => show.is_off[day]).map(day => "{date_of(day)}")
+    if not off.is_empty() { text += ", except on {off.join(", ")}" }
+    text += "\n"
+  }
+
+  for at, changeover in @changeovers {
+    text += "transmitter t{at}: {changeover} minutes between programs\n"
+  }
+
+  text + "season: {date_of(0)} to {date_of(days - 1)}\nzone Here: +00:00"
+}
+
+// The minutes in which a program is really on a transmitter, in order.
+fn Station.minutes(self, program: Int, transmitter: Int) -> List<Int> {
+  show = @shows[program]
+  if not show.uses(transmitter) { return [] }
+  taken = up_to(@shows.size)
+    .filter(other => @gives_way(program, other))
+    .flat_map(other => @minutes(other, transmitter))
+  up_to(days)
+    .filter(day => not show.is_off[day])
+    .flat_map(day => up_to(show.length).map(at => day * 1440 + show.start.floor_mod(1440) + at))
+    .filter(minute => taken.all(other => (minute - other).abs() > @changeovers[transmitter]))
+}
+
+fn Station.clashing_minutes(self, program: Int, other: Int, transmitter: Int) -> List<Int> {
+  (own, others) = (@minutes(program, transmitter), @minutes(other, transmitter))
+  changeover = @changeovers[transmitter]
+  (
+    own.filter(minute => others.any(earlier => 0 <= minute - earlier <= changeover))
+      + others.filter(minute => own.any(earlier => 0 <= minute - earlier <= changeover))
+  ).sorted()
+}
+
+fn Station.error(self, program: Int, transmitter: Int) -> Text? {
+  (other, minutes) = try up_to(program)
+    .map(other => (other, @clashing_minutes(program, other, transmitter)))
+    .filter(((_, minutes)) => not minutes.is_empty())
+    .min_by(((other, minutes)) => (minutes[0], other))
+  "in:{program + 1}: 'p{program}' clashes with 'p{other}' on 't{transmitter}', "
+    + "first at {date_of(minutes[0] / 1440)} {clock(minutes[0])} UTC "
+    + "and last on {date_of(minutes[minutes.size - 1] / 1440)}"
+}
+
+fn Station.warnings(self, program: Int) -> List<Text> {
+  start = "in:{program + 1}: 'p{program}' has no broadcasts"
+  silent = up_to(2).filter(transmitter => @minutes(program, transmitter).is_empty())
+  if silent.size == 2 { return ["{start} this season"] }
+  silent.filter(each => @shows[program].uses(each)).map(each => "{start} on 't{each}' this season")
+}
+
+fn without_padding(line: Str) -> Text { line.words().list().join(" ") }
+
+test "each transmitter gets the model's minutes, or else its clashes are reported" (
+  station: Station,
+) {
+  programs = up_to(station.shows.size)
+  errors = programs.flat_map(program => up_to(2).filter_map(each => station.error(program, each)))
+  expect errors.is_empty() or not station.is_polite
+
+  schedule = compiler.compile([SourceFile { name: "in", text: station.text() }]) catch found {
+    expect not errors.is_empty() and found.reports.map(report => report.text()) == errors
+    return
+  }
+
+  expect errors == []
+  expect schedule.warnings.map(report => report.text())
+    == programs.flat_map(program => station.warnings(program))
+
+  var whole: List<Text> = ["first last days start stop transmitter program"]
+  for transmitter in 0..2 {
+    text = output.as_table(schedule.listing.only("t{transmitter}") else panic("it's declared"))
+    lines = text.lines()
+    whole.append(lines[1..].map(line => without_padding(line).replace(" p", " t{transmitter} p")))
+
+    rows = lines[1..].map(read_row)
+    own_rows = programs.map(program => rows.filter(row => row.name == "p{program}"))
+    expect rows == own_rows.flat_map(each => each)
+    for program, own in own_rows {
+      expect transmitted_minutes(own) == station.minutes(program, transmitter)
+      expect_short_list(own, station.minutes(program, transmitter))
+    }
+  }
+
+  expect output.as_table(schedule.listing).lines().map(without_padding) == whole
+}
