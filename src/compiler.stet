@@ -324,7 +324,7 @@ fn requests_of(source: Source) -> List<Request> {
       name: program.phrase.name,
       minutes,
       via: program.phrase.via,
-      gives_way_to: source.precedence.gives_way_to[at],
+      gives_way_to: Set.of(source.precedence.gives_way_to[at]),
       rank: source.precedence.ranks[at],
     })
   }

@@ -13,7 +13,7 @@ pub data Request {
   name: Text,
   minutes: MinuteSet,
   via: Set<Int>,
-  gives_way_to: List<Int>,
+  gives_way_to: Set<Int>,
   rank: Int,  // It's higher than those of the programs that it gives way to.
 }
 
@@ -27,16 +27,13 @@ pub fn book(all: [Transmitter], requests: [Request]) -> List<Timetable> {
   carried = programs_by_transmitter(all.size, requests)
   var timetables = List<Timetable>(), found = List<(Int, Clash)>()
   for at, transmitter in all {
-    aired = give_way(requests, carried[at], at, transmitter.changeover)
+    aired = give_way(requests, carried[at], transmitter.changeover)
     clashes.refuse_any(aired, transmitter.changeover) catch own {
       found.append(own.list.map(clash => (at, clash)))
       continue
     }
 
-    timetables.push(Timetable {
-      transmitter: transmitter.name,
-      rows: rows_of(requests, carried[at], aired),
-    })
+    timetables.push(Timetable { transmitter: transmitter.name, rows: rows_of(requests, aired) })
   }
 
   if not found.is_empty() {
@@ -46,51 +43,47 @@ pub fn book(all: [Transmitter], requests: [Request]) -> List<Timetable> {
   timetables
 }
 
-fn programs_by_transmitter(count: Size, requests: [Request]) -> List<List<Int>> {
-  var carried = List.filled(count, List<Int>())
+fn programs_by_transmitter(count: Size, requests: [Request]) -> List<Set<Int>> {
+  var carried = List.filled(count, Set<Int>())
   for program, request in requests {
-    for transmitter in request.via { carried[transmitter].push(program) }
+    for transmitter in request.via { carried[transmitter].add(program) }
   }
 
   carried
 }
 
 // What's left of each program that the transmitter carries.
-fn give_way(
-  requests: [Request],
-  carried: [Int],
-  transmitter: Int,
-  changeover: Minutes,
-) -> Map<Int, MinuteSet> {
+fn give_way(requests: [Request], carried: Set<Int>, changeover: Minutes) -> Map<Int, MinuteSet> {
   var aired = Map<Int, MinuteSet>()
-  for program in carried.sorted_by(program => requests[program].rank) {
-    aired[program] = what_is_left(requests, program, aired, transmitter, changeover)
+  for program in carried.keys().sorted_by(program => requests[program].rank) {
+    // An intersection only visits the smaller set, and either may be very large.
+    favored = requests[program].gives_way_to.intersection(carried).keys()
+    aired[program] = what_is_left(requests[program].minutes, favored, aired, changeover)
   }
 
   aired
 }
 
 fn what_is_left(
-  requests: [Request],
-  program: Int,
+  wanted: MinuteSet,
+  favored: [Int],
   aired: Map<Int, MinuteSet>,
-  transmitter: Int,
   changeover: Minutes,
 ) -> MinuteSet {
-  request = requests[program]
+  if favored.is_empty() { return wanted }
+
   var taken = List<Span>()
-  for favored in request.gives_way_to {
-    if not requests[favored].via.has(transmitter) { continue }
-    minutes = aired.get(favored) else panic("a program comes after those that it gives way to")
+  for program in favored {
+    minutes = aired.get(program) else panic("a program comes after those that it gives way to")
     taken.append(minutes.spans.map(span => span.widened(changeover)))
   }
 
-  if taken.is_empty() { request.minutes } else { request.minutes.without(MinuteSet.of(taken)) }
+  wanted.without(MinuteSet.of(taken))
 }
 
-fn rows_of(requests: [Request], carried: [Int], aired: Map<Int, MinuteSet>) -> List<Row> {
+fn rows_of(requests: [Request], aired: Map<Int, MinuteSet>) -> List<Row> {
   var found = List<Row>()
-  for program in carried {
+  for program in aired.keys().sorted() {
     found.append(rows.fold(requests[program].name, pieces.split_at_midnight(aired[program])))
   }
 

@@ -1,0 +1,69 @@
+#!/bin/sh
+# Runs sources with transmitters: the longest season, and very many programs or transmitters.
+set -eu
+
+expect_lines() {
+  count=$(grep -c "$2" "$3" || true)
+  [ "$count" = "$1" ] || { echo "expected $1 of '$2' in $3, but got $count"; exit 1; }
+}
+
+cat > long <<'END'
+season: 0000-01-01 to 9999-12-31
+zone Here: +00:00
+transmitter A: 5 minutes between programs
+program Relay: daily from 00:00 to 24:00 in Here, via A, gives way to News
+program News: daily at noon for an hour in Here, via A
+END
+cat > expected <<'END'
+first       last        days     start  stop   transmitter  program
+0000-01-01  9999-12-31  MTWTFSS  00:00  11:55  A            Relay
+0000-01-01  9999-12-31  MTWTFSS  13:05  24:00  A            Relay
+0000-01-01  9999-12-31  MTWTFSS  12:00  13:00  A            News
+END
+"$PROGRAM" long > out
+diff expected out
+
+cat > month <<'END'
+season: 2027-01-01 to 2027-01-31
+zone Here: +00:00
+transmitter A: 5 minutes between programs
+END
+
+# Every program clashes with every other.
+awk 'BEGIN {
+  for (n = 0; n < 50000; n++) printf "program p%d: daily at noon for an hour in Here, via A\n", n
+}' > crowd
+code=0
+"$PROGRAM" month crowd > out 2> messages || code=$?
+test "$code" = 1
+test ! -s out
+expect_lines 49999 "with 'p0' on 'A', first at 2027-01-01 12:00 UTC and last on 2027-01-31" messages
+
+# Each gives way to the next, at the other of two times, and one gives way to them all.
+awk 'BEGIN {
+  for (n = 0; n < 50000; n++) {
+    printf "transmitter t%d\n", n
+    printf "program p%d: daily at 1%d:00 for an hour in Here, via t%d", n, n % 2, n
+    if (n < 49999) printf ", t%d, gives way to p%d", n + 1, n + 1
+    print ""
+  }
+}' > chain
+"$PROGRAM" month chain > out
+expect_lines 99999 MTWTFSS out
+
+sed '$s/$/, t0, gives way to p0/' chain > circle
+code=0
+"$PROGRAM" month circle > out 2> messages || code=$?
+test "$code" = 1
+expect_lines 50000 'which makes a circle' messages
+
+# One program is on every transmitter, and gives way to a different one on each.
+awk 'BEGIN {
+  printf "program Filler: daily from 00:00 to 24:00 in Here, via t0"
+  for (n = 1; n < 50000; n++) printf ", t%d", n
+  printf ", gives way to p0"
+  for (n = 1; n < 50000; n++) printf ", p%d", n
+  print ""
+}' > filler
+"$PROGRAM" month chain filler > out
+expect_lines 100000 Filler out
