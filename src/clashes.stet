@@ -1,7 +1,7 @@
 // Finds the programs that get in each other's way on one transmitter. Programs go by their indexes
 // in the source's order, and `aired` has the minutes of each that the transmitter carries.
 import ./calendar { Minute, Minutes }
-import ./spans { MinuteSet, Span }
+import ./spans { MinuteSet, Span, is_in }
 
 // `first` and `last` are the pair's first and last clashing minutes.
 pub data Clash { later: Int, earlier: Int, first: Minute, last: Minute }
@@ -10,9 +10,53 @@ pub data Clashes { list: List<Clash> } where not list.is_empty()
 
 data Booking { program: Int, span: Span }
 
+pub spec fn is_on(aired: Map<Int, MinuteSet>, program: Int, minute: Int) -> Bool {
+  aired.get(program) is some(minutes) and is_in(minutes.spans, minute)
+}
+
+// In some minute one program is on, and another is also on or has been off for less than the
+// changeover.
+pub spec fn are_clashing(aired: Map<Int, MinuteSet>, changeover: Int) -> Bool {
+  any one, _ in aired {
+    any other, _ in aired {
+      one != other and any now: Int {
+        is_on(aired, one, now) and any then in now - changeover..=now { is_on(aired, other, then) }
+      }
+    }
+  }
+}
+
+spec fn Booking.hits(self, other: Booking, changeover: Int) -> Bool {
+  @program != other.program and other.span.start <= @span.start < other.span.stop + changeover
+}
+
+spec fn is_booked(bookings: [Booking], program: Int, minute: Int) -> Bool {
+  any booking in bookings { booking.program == program and booking.span.has(minute) }
+}
+
+spec fn are_in_order(bookings: [Booking]) -> Bool {
+  every later in 0..bookings.size {
+    every earlier in 0..later { bookings[earlier].span.start <= bookings[later].span.start }
+  }
+}
+
 pub fn refuse_any(aired: Map<Int, MinuteSet>, changeover: Minutes) {
+  claim fails == are_clashing(aired, changeover)
+
   bookings = bookings_in_order(aired)
   if not has_clash(bookings, changeover) { return }
+
+  prove every one in bookings {
+    every other in bookings {
+      if one.hits(other, changeover) { are_clashing(aired, changeover) }
+    }
+  } by {
+    then = min(one.span.start, other.span.stop - 1)
+    prove is_booked(bookings, one.program, one.span.start)
+      and is_booked(bookings, other.program, then)
+    clash_at(aired, changeover, one.program, other.program, one.span.start, then)
+  }
+
   fail Clashes {
     list: soonest_clashes(bookings, changeover).map((later, (earlier, first)) => {
       Clash { later, earlier, first, last: last_clash(aired[later], aired[earlier], changeover) }
@@ -20,10 +64,38 @@ pub fn refuse_any(aired: Map<Int, MinuteSet>, changeover: Minutes) {
   }
 }
 
+proof fn clash_at(
+  aired: Map<Int, MinuteSet>,
+  changeover: Minutes,
+  one: Int,
+  other: Int,
+  now: Minute,
+  then: Int,
+) {
+  require one != other,
+    is_on(aired, one, now),
+    is_on(aired, other, then),
+    0 <= now - then <= changeover
+  claim are_clashing(aired, changeover)
+}
+
 fn bookings_in_order(aired: Map<Int, MinuteSet>) -> List<Booking> {
+  claim are_in_order(result)
+  claim every program: Int {
+    every minute: Int {
+      is_booked(result, program, minute) == is_on(aired, program, minute)
+    }
+  }
+
   var bookings = List<Booking>()
   for program, minutes in aired {
-    for span in minutes.spans { bookings.push(Booking { program, span }) }
+    invariant every each: Int {
+      every minute: Int {
+        is_booked(bookings, each, minute) == (not _rest.has(each) and is_on(aired, each, minute))
+      }
+    }
+
+    bookings.append(minutes.spans.map(span => Booking { program, span }))
   }
 
   bookings.sort_by(booking => (booking.span.start, booking.program))
@@ -32,9 +104,20 @@ fn bookings_in_order(aired: Map<Int, MinuteSet>) -> List<Booking> {
 
 // This alone decides whether there are rows. The functions below it only work out the reports.
 fn has_clash(bookings: [Booking], changeover: Minutes) -> Bool {
+  proved require are_in_order(bookings)
+  claim result == any one in bookings {
+    any other in bookings { one.hits(other, changeover) }
+  }
+
   // Of the bookings so far, it's the one that stops last.
   var holder = bookings.first() else return false
-  for booking in bookings {
+  for at, booking in bookings {
+    invariant any held in 0..max(at, 1) { bookings[held] == holder }
+    invariant every done in bookings[..at] { done.span.stop <= holder.span.stop }
+    invariant every one in bookings[..at] {
+      every other in bookings[..at] { not one.hits(other, changeover) }
+    }
+
     if booking.program != holder.program and booking.span.start < holder.span.stop + changeover {
       return true
     }

@@ -8,6 +8,10 @@ pub fn Span.has(self, minute: Int) -> Bool { @start <= minute < @stop }
 
 // It stops at the ends of the calendar, since no other span has minutes beyond them.
 pub fn Span.widened(self, margin: Minutes) -> Span {
+  claim every minute in start_of_time..end_of_time {
+    result.has(minute) == (@start - margin <= minute < @stop + margin)
+  }
+
   Span { start: max(@start - margin, start_of_time), stop: min(@stop + margin, end_of_time) }
 }
 
@@ -57,12 +61,27 @@ pub fn MinuteSet.last_starting_before(self, minute: Int) -> Span? {
 }
 
 pub fn MinuteSet.without(self, other: MinuteSet) -> MinuteSet {
+  claim every minute: Int {
+    is_in(result.spans, minute) == (is_in(@spans, minute) and not is_in(other.spans, minute))
+  }
+
   MinuteSet.of(@spans.flat_map(span => span.without(other)))
 }
 
 fn Span.without(self, other: MinuteSet) -> List<Span> {
+  claim every minute: Int {
+    is_in(result, minute) == (@has(minute) and not is_in(other.spans, minute))
+  }
+
   var kept = List<Span>(), start = @start
   for at in other.spans.partition_point(cut => cut.stop <= @start)..other.spans.size {
+    invariant start >= @start
+    invariant every cut in other.spans[..at] { cut.stop <= start }
+    invariant every cut in other.spans[at..] { start < cut.stop }
+    invariant every minute: Int {
+      is_in(kept, minute) == (@has(minute) and minute < start and not is_in(other.spans, minute))
+    }
+
     cut = other.spans[at]
     if cut.start >= @stop { break }
     if start < cut.start { kept.push(Span { start, stop: cut.start }) }
