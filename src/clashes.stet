@@ -20,7 +20,8 @@ pub spec fn are_clashing(aired: Map<Int, MinuteSet>, changeover: Int) -> Bool {
   any one, _ in aired {
     any other, _ in aired {
       one != other and any now: Int {
-        is_on(aired, one, now) and any then in now - changeover..=now { is_on(aired, other, then) }
+        is_on(aired, one, now)
+          and any then: Int { 0 <= now - then <= changeover and is_on(aired, other, then) }
       }
     }
   }

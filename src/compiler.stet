@@ -9,8 +9,9 @@ import ./listings { Listing }
 import ./names { appearance }
 import ./phrases { Phrase, TroubledDays }
 import ./programs
-import ./rows { Row, are_fewest }
+import ./rows { Row, are_fewest, rows_airing }
 import ./slots { Edge, Trouble }
+import ./spans { is_in }
 import ./statements { Place, Report, Statement }
 import ./transmitters { Request, Timetable, Transmitter }
 
@@ -37,11 +38,6 @@ spec fn have_own_names(all: [Program]) -> Bool {
   }
 }
 
-// How many of the rows put the program with this name on the air in this minute.
-spec fn rows_airing(rows: [Row], name: Str, minute: Int) -> Int {
-  rows.count(row => row.phrase == name and row.has(minute))
-}
-
 // Each minute of each program is in exactly one row that has its name. No other minute is in a row
 // with that name, and no row has any other name.
 spec fn are_rows_of(rows: [Row], all: [Program], season: DateRange) -> Bool {
@@ -62,8 +58,47 @@ spec fn has_fewest_each(rows: [Row], all: [Program]) -> Bool {
   }
 }
 
+// Each request is for just what its program's phrase describes.
+spec fn Source.makes(self, requests: [Request]) -> Bool {
+  requests.size == @programs.size and every at, request in requests { @is_request_of(at, request) }
+}
+
+spec fn Source.is_request_of(self, at: Int, request: Request) -> Bool {
+  some(program) = @programs.get(at) else return false
+  some(favored) = @precedence.gives_way_to.get(at) else return false
+  request.name == program.phrase.name
+    and request.via == program.phrase.via
+    and (every other: Int { request.gives_way_to.has(other) == favored.has(other) })
+    and every minute: Int {
+      is_in(request.minutes.spans, minute) == program.phrase.describes(@season, minute)
+    }
+}
+
+spec fn Source.is_booked_in(self, timetables: [Timetable]) -> Bool {
+  timetables.size == @transmitters.size and any requests: List<Request> {
+    @makes(requests)
+      and every at, timetable in timetables { timetable.is_right(@transmitters, at, requests) }
+  }
+}
+
+spec fn Source.is_safe_in(self, timetables: [Timetable]) -> Bool {
+  timetables.size == @transmitters.size and every at, timetable in timetables {
+    transmitters.are_safe(timetable.rows, @transmitters[at].changeover)
+  }
+}
+
 spec fn Source.has_clash(self) -> Bool {
-  requests_of(self) returns requests and not (transmitters.book(@transmitters, requests) returns _)
+  any requests: List<Request> {
+    @makes(requests) and transmitters.has_clash(@transmitters, requests)
+  }
+}
+
+spec fn Source.has_trouble(self) -> Bool {
+  any program in @programs { program.phrase.has_trouble_in(@season) }
+}
+
+spec fn Source.has_stale_zone(self) -> Bool {
+  any program in @programs { not program.phrase.slot.zone.is_known_for(@season) }
 }
 
 // The files count as one source, whose statements may come in any order. Each stage reports all of
@@ -80,12 +115,18 @@ pub fn compile(files: [SourceFile]) -> Schedule {
     are_rows_of(rows, source.programs, source.season) and has_fewest_each(rows, source.programs)
   }
 
+  claim if succeeds
+      and read_source(files) returns source
+      and result.listing is :by_transmitter(timetables) {
+    source.is_booked_in(timetables) and source.is_safe_in(timetables)
+  }
+
   claim if read_source(files) returns source {
-    fails
-      == (source.has_clash() or any program in source.programs {
-        not program.phrase.slot.zone.is_known_for(source.season)
-          or program.phrase.has_trouble_in(source.season)
-      })
+    if source.has_stale_zone() or source.has_trouble() {
+      fails
+    } else {
+      succeeds or source.has_clash()
+    }
   }
 
   // There are no rows for a season with a day on which a program's clocks aren't known.
@@ -296,6 +337,9 @@ fn lower_programs(all: [Program], season: DateRange) -> List<Row> {
 }
 
 fn book_programs(source: Source) -> List<Timetable> {
+  claim if succeeds { source.is_booked_in(result) and source.is_safe_in(result) }
+  claim if source.has_trouble() { fails } else { succeeds or source.has_clash() }
+
   requests = requests_of(source)
   transmitters.book(source.transmitters, requests) catch found {
     fail Errors { reports: found.clashes.map(((at, clash)) => clash_report(source, at, clash)) }
@@ -313,8 +357,18 @@ fn clash_report(source: Source, transmitter: Int, clash: Clash) -> Report {
 }
 
 fn requests_of(source: Source) -> List<Request> {
+  claim if succeeds { source.makes(result) }
+  claim fails == source.has_trouble()
+
   var requests = List<Request>(), errors = List<Report>()
   for at, program in source.programs {
+    invariant (errors.size > 0)
+      == any done in source.programs[..at] { done.phrase.has_trouble_in(source.season) }
+    invariant if errors.is_empty() {
+      requests.size == at
+        and every done, request in requests { source.is_request_of(done, request) }
+    }
+
     minutes = program.phrase.minutes(source.season) catch troubled {
       errors.append(program.reports_of(troubled))
       continue

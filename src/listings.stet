@@ -43,7 +43,16 @@ pub fn Listing.programs(self) -> Set<Text> {
     :plain(rows) => programs_in(rows)
     :by_transmitter(timetables) => {
       var names = Set<Text>()
-      for timetable in timetables { names.add_all(programs_in(timetable.rows)) }
+      for at, timetable in timetables {
+        invariant every name: Text {
+          names.has(name) == any done in timetables[..at] {
+            any row in done.rows { row.phrase == name }
+          }
+        }
+
+        names.add_all(programs_in(timetable.rows))
+      }
+
       names
     }
   }
@@ -55,6 +64,10 @@ pub fn Listing.programs_by_transmitter(self) -> List<Set<Text>> {
 }
 
 fn programs_in(rows: [Row]) -> Set<Text> {
+  claim every name: Text {
+    result.has(name) == any row in rows { row.phrase == name }
+  }
+
   var names = Set<Text>()
   for row in rows { names.add(row.phrase) }
   names

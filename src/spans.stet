@@ -7,7 +7,7 @@ pub data Span { start: Minute, stop: Minute } where start < stop
 pub fn Span.has(self, minute: Int) -> Bool { @start <= minute < @stop }
 
 // It stops at the ends of the calendar, since no other span has minutes beyond them.
-pub fn Span.widened(self, margin: Minutes) -> Span {
+fn Span.widened(self, margin: Minutes) -> Span {
   claim every minute in start_of_time..end_of_time {
     result.has(minute) == (@start - margin <= minute < @stop + margin)
   }
@@ -90,4 +90,21 @@ fn Span.without(self, other: MinuteSet) -> List<Span> {
 
   if start < @stop { kept.push(Span { start, stop: @stop }) }
   kept
+}
+
+// The spans may overlap.
+pub fn MinuteSet.widened(self, margin: Minutes) -> List<Span> {
+  claim every minute in start_of_time..end_of_time {
+    is_in(result, minute) == any near in minute - margin..=minute + margin { is_in(@spans, near) }
+  }
+
+  prove every span in @spans {
+    every minute in span.start - margin..span.stop + margin {
+      any near in minute - margin..=minute + margin { is_in(@spans, near) }
+    }
+  } by {
+    prove is_in(@spans, min(max(minute, span.start), span.stop - 1))
+  }
+
+  @spans.map(span => span.widened(margin))
 }
