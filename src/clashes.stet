@@ -55,7 +55,6 @@ pub fn refuse_any(aired: Map<Int, MinuteSet>, changeover: Minutes) {
     then = min(one.span.start, other.span.stop - 1)
     prove is_booked(bookings, one.program, one.span.start)
       and is_booked(bookings, other.program, then)
-    clash_at(aired, changeover, one.program, other.program, one.span.start, then)
   }
 
   fail Clashes {
@@ -63,21 +62,6 @@ pub fn refuse_any(aired: Map<Int, MinuteSet>, changeover: Minutes) {
       Clash { later, earlier, first, last: last_clash(aired[later], aired[earlier], changeover) }
     }),
   }
-}
-
-proof fn clash_at(
-  aired: Map<Int, MinuteSet>,
-  changeover: Minutes,
-  one: Int,
-  other: Int,
-  now: Minute,
-  then: Int,
-) {
-  require one != other,
-    is_on(aired, one, now),
-    is_on(aired, other, then),
-    0 <= now - then <= changeover
-  claim are_clashing(aired, changeover)
 }
 
 fn bookings_in_order(aired: Map<Int, MinuteSet>) -> List<Booking> {
@@ -115,6 +99,8 @@ fn has_clash(bookings: [Booking], changeover: Minutes) -> Bool {
   for at, booking in bookings {
     invariant any held in 0..max(at, 1) { bookings[held] == holder }
     invariant every done in bookings[..at] { done.span.stop <= holder.span.stop }
+
+    // With no clash so far, every other program's changeover was over before the holder's came on.
     invariant every one in bookings[..at] {
       every other in bookings[..at] { not one.hits(other, changeover) }
     }

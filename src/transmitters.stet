@@ -264,7 +264,6 @@ fn what_is_left(
 
   var taken = List<Span>()
   for at, program in favored {
-    invariant every done in favored[..at] { aired.has(done) }
     invariant every minute in calendar.start_of_time..calendar.end_of_time {
       is_in(taken, minute) == any done in favored[..at] { is_near(aired, done, changeover, minute) }
     }

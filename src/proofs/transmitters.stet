@@ -101,11 +101,6 @@ proof fn one_more_program(
       or (rows + more).filter(row => row.phrase == other.name)
         == rows.filter(row => row.phrase == other.name)
   }
-
-  prove every minute: Int { rows_airing(rows, name, minute) == 0 }
-  prove every minute: Int {
-    rows_airing(more, name, minute) == more.count(row => row.has(minute))
-  }
 }
 
 proof fn rows_are_right(
