@@ -42,8 +42,8 @@ from its start up to its stop. Friday evening in New York has become Saturday, a
 at midnight.
 
 The exit code is 1 if the source has errors, which are listed by file and line, 2 if the command
-line is wrong or a file can't be read, and 3 if the rows couldn't be written. It's 141, with no
-message, if they go to a pipe whose reader has gone.
+line is wrong, a file can't be read or `--transmitter` names none in the source, and 3 if the rows
+couldn't be written. It's 141, with no message, if they go to a pipe whose reader has gone.
 
 ## The source
 
@@ -56,6 +56,7 @@ comma, a colon or a `#` goes in double quotes. A byte-order mark inside a commen
 | `season: DATE to DATE` | The dates to compile. There's exactly one. |
 | `zone NAME: OFFSET` | Then each change in order, as `OFFSET from DATE HH:MM UTC`. It may end with `known from DATE to DATE`. |
 | `dates NAME: DATE, DATE to DATE, …` | A list for programs to name. |
+| `transmitter NAME` | It may go on with `: LENGTH between programs`, its changeover, which is otherwise zero. |
 | `program NAME: DAYS HOURS in ZONE` | Then any of the clauses below, once each. |
 
 - DAYS is `daily`, `weekdays`, `weekends`, or a list such as `Mondays, Wed and Fri to Sun`.
@@ -72,9 +73,11 @@ Days and dates are the listeners', and go by the day on which a broadcast starts
 | `only on 2027-07-01 to 2027-08-31` | Leaves out all others. |
 | `if skipped TREATMENT` | For a start or a last minute that the clocks jump over. |
 | `if repeated TREATMENT` | For one that they show twice. |
+| `via Nauen, Issoudun` | The transmitters that carry it. Once a source declares any, every program needs this. |
+| `gives way to News, Final` | The programs that it makes room for on a transmitter. |
 
-Such a time is an error unless the phrase has its treatment. Where the clocks move between 02:00
-and 03:00, here's what becomes of 02:30:
+A skipped or repeated time is an error unless the phrase has its treatment. Where the clocks move
+between 02:00 and 03:00, here's what becomes of 02:30:
 
 | Treatment | If it's skipped | If it's repeated |
 |-|-|-|
@@ -89,6 +92,42 @@ decided its start or its stop. With `use both clocks`, each of the two broadcast
 
 A program with no rows, whatever the cause, gets a warning that it has no broadcasts this season.
 Warnings go to standard error, and change neither the rows nor the exit code.
+
+## Transmitters
+
+    season: 2027-03-28 to 2027-10-30
+    transmitter Nauen: 5 minutes between programs
+    transmitter Issoudun
+    program Music: daily from 18:00 to 22:00 in Berlin, via Nauen, Issoudun, gives way to News
+    program News: weekdays at 19:00 for 30 minutes in Berlin, via Nauen
+
+The table then has one more column, and lists the transmitters in the order that they're declared:
+
+    first       last        days     start  stop   transmitter  program
+    2027-03-28  2027-10-30  .....SS  16:00  20:00  Nauen        Music
+    2027-03-29  2027-10-29  MTWTF..  16:00  16:55  Nauen        Music
+    2027-03-29  2027-10-29  MTWTF..  17:35  20:00  Nauen        Music
+    2027-03-29  2027-10-29  MTWTF..  17:00  17:30  Nauen        News
+    2027-03-28  2027-10-30  MTWTFSS  16:00  20:00  Issoudun     Music
+
+`--transmitter Nauen` prints only Nauen's rows, without that column. The whole source is still
+checked, with the same errors and warnings.
+
+A transmitter has a clash in any minute when one program is on, and a different one is also on or
+has been off for less than the changeover. That's an error, which any other error hides. A program
+gets one for each transmitter on which it clashes with programs earlier in the source, and it names
+the one that it clashes with soonest, or on a tie the earliest in the source:
+
+    'Mailbag' clashes with 'News' on 'Nauen', first at 2027-03-15 18:00 UTC and last on 2027-03-26
+
+A program that gives way to another loses, on each transmitter that they share, the minutes in which
+the other is really on there, and the changeover before and after. So it may start late, stop early
+or be split, and clashes are judged on what's left. It doesn't give way to those that the other
+gives way to. It's an error to list an unknown program, one twice or one that shares no transmitter,
+or to make a circle.
+
+A program that has rows gets a warning for each of its transmitters where nothing is left. Whether a
+broadcast is shorter or longer than written is judged once, before giving way.
 
 ## How long a clock table is good for
 
@@ -111,56 +150,68 @@ last known date is timed as if the table were complete.
 
 ## What's proved, and what's tested
 
-The proofs start from the season, the zones and the phrases as they've been read, and end with the
-rows that go into the table. They cover every run that doesn't panic. Any overflow or index that
-isn't proved safe is checked at run time.
+The proofs start from the season, the zones, the transmitters and the phrases as they've been read,
+with their names looked up, and end with the rows that go into the table. They cover every run that
+doesn't panic. Any overflow or index that isn't proved safe is checked at run time, and so is that
+a program's minutes are worked out after those of the programs that it gives way to.
 
 These are proved:
 
 - Once the files have been cut into statements, every `program` statement becomes one program, and
   no two have the same name.
-- Each minute of a program's broadcasts is in exactly one row with its name, and no other minute is
-  in any. No row has any other name. A row is read as a transmitter would, by universal dates and
-  weekdays, so this covers the split at midnight and the shift of weekday.
+- With no transmitters, each minute of a program's broadcasts is in exactly one row with its name,
+  and no other minute is in any. No row has any other name. A row is read as a transmitter would, by
+  universal dates and weekdays, so this covers the split at midnight and the shift of weekday.
+- With transmitters, that's so on each one that carries the program, less just the minutes within
+  the changeover of that transmitter's rows for the programs that it gives way to. It has no minutes
+  on any other transmitter.
+- No transmitter's rows have two programs in one minute, or less than its changeover between two.
 - A program is due on just those days of the season that have one of its weekdays, aren't listed
   after `except on`, and are listed after `only on` if it has that clause.
-- A broadcast starts when the listeners' clocks show its time, unless they skip that time.
-- A broadcast whose times aren't skipped or repeated goes out once. It lasts its length, or exactly
-  as long as the clocks are between its start and its stop. It's only refused at the edges of the
-  years 0000 to 9999.
+- Before any giving way, a broadcast starts when the listeners' clocks show its time, unless they
+  skip that time.
+- Before any giving way, a broadcast whose times aren't skipped or repeated goes out once. It lasts
+  its length, or exactly as long as the clocks are between its start and its stop. Apart from a
+  clash, it's only refused at the edges of the years 0000 to 9999.
 - Each treatment does what the table above says, and moves only an end that's in doubt. Only
   `cancel` drops a broadcast, and only `use both clocks` doubles one.
 - If one broadcast that's due has a start, or a last minute before a written stop, that's skipped or
   repeated and has no treatment, no program gets any rows.
 - There are no rows if any day of the season is outside the known dates of a program's zone.
 - Apart from those two causes, a source that has been read is only refused if a treatment leaves a
-  broadcast no time, or one falls outside those years.
+  broadcast no time, one falls outside those years, or what's left after giving way has a clash.
 - Every program has a row, or the warning that it has none. The command writes each of the compiled
   warnings to standard error once, in order, before the table.
 - For any one day, the amounts by which its `from … to` broadcasts are shorter or longer than
   written are all found, once each, and no others. Turning them into warnings is only tested.
 - A program's rows with the same hours don't overlap in their dates, and no shorter list of such
-  rows has the same hours on the same days.
+  rows has the same hours on the same days. That's so on each transmitter, if there are any.
 - The command compiles as many files as were named, unless its command line is refused, it's asked
   for help or a file can't be read.
-- It prints rows just when that compilation succeeds, and its table is made from all the compiled
-  rows and no others. Apart from help, it exits with 0 just when that table has been printed.
+- It prints rows just when that compilation succeeds, unless `--transmitter` names none in the
+  source, and then it exits with 2. Its table is made from all the compiled rows, or all of the named
+  transmitter's, and no others. Apart from help, it exits with 0 just when that table has been
+  printed.
 
 These are only tested:
 
 - Reading the files, cutting them into statements, and turning words into times, lengths, weekdays,
-  dates, zones and treatments. That includes refusing `if skipped use both clocks`, ignoring
-  byte-order marks, and working out a zone's known dates.
+  dates, zones, transmitters and treatments. That includes refusing `if skipped use both clocks`,
+  ignoring or refusing byte-order marks, and working out a zone's known dates.
+- Finding the names after `via` and `gives way to`, and refusing bad lists and circles.
+- That a source with no transmitters gets the same table and messages as before there were any.
 - That names which look the same count as one.
 - How a row is written in the table, and the order of the rows.
 - That broadcasts which touch are joined, and that a row's first and last dates are on the air.
 - Which errors and other warnings are listed, with their lines, dates, words and order, and that a
-  program with rows isn't said to have none.
+  program with rows isn't said to have none. That includes the program and the minutes that a clash
+  names, and the warning for a transmitter where nothing is left.
 - That naming a zone or a list of dates many times doesn't multiply its memory.
 
 The tests draw sources of up to three programs in two zones, and compare the printed rows, the
 warnings and the reports of times in doubt with a minute-by-minute model. The number of rows is
 compared with an exhaustive search. Other tests draw clock tables and seasons around the ends of
-years, and compare the errors with the rule for known dates. The built program is compared with
-Python's zoneinfo for a year of every real zone, and is run on a season of 10,000 years, on 50,000
-programs and on 50,000 zones.
+years, and compare the errors with the rule for known dates. A second model does the rows, the
+clashes and the warnings of up to five programs on two transmitters. The built program is compared
+with Python's zoneinfo for a year of every real zone, and is run on a season of 10,000 years, and on
+50,000 programs, zones or transmitters.
