@@ -1,20 +1,23 @@
 # Notes
 
 ## Open questions
-- **Should a source with no transmitters be told about them?** It isn't, since it has to give the
-  same answer as before, and that's taken to include its errors. So if the file of transmitters is
-  left out, the error is about the word `via`, and doesn't say that the transmitter is unknown.
+- **What should happen when a transmitter has no room for a lead-in?** For now it's a clash, and
+  there are no rows. Sending it would break rule 11, moving the other program would break rule 13,
+  and a shorter one isn't what the phrase asks for. `gives way to` doesn't help: there's a clash
+  wherever a program stops early to make room for one with a lead-in, and wherever one with a lead-in
+  starts late or comes back after giving way. The lead-in could be cut short there, or the program
+  that gives way could stop earlier. Either can be allowed later without changing any rows.
 
 ## Rules that must always hold
 Where there are transmitters, rules 1, 2, 4 and 7 hold for each program on each of its transmitters.
 
 1. The rows put a program on the air in exactly the minutes that its phrase describes, less those
-   that it gives way.
+   that it gives way, and in its lead-in before each time that it comes on the air.
 2. No minute of a program is in two rows.
 3. No row runs past midnight, and a broadcast that lands on another day in universal time is listed
    under that day's date and weekday.
 4. Listeners hear a program start when their own clocks show its time, all season, unless it gives
-   way then.
+   way then. A lead-in comes before that time.
 5. A start, or the last minute before a written stop, that a clock change skips or repeats is never
    guessed at. Either the phrase says how to treat it, or it's reported and there are no rows.
 6. Each row names the phrase that it came from.
@@ -24,8 +27,11 @@ Where there are transmitters, rules 1, 2, 4 and 7 hold for each program on each 
 9. A source that compiled before a change to the program, and still does, has the same rows.
 10. No rows are printed for a season that passes the known dates of a zone that it uses.
 11. No transmitter is given two programs in one minute, or less than its changeover between two.
-12. A source with no transmitters gives the same answer as before there were any, unless it has a
-    byte-order mark inside a comment.
+    A lead-in counts as part of its program.
+12. A source with no transmitters or lead-ins gives the same rows, warnings and exit code as before
+    there were any, unless it has a byte-order mark inside a comment. Errors may be reworded.
+13. A lead-in makes no program stop earlier or later, and changes no other program's rows.
+14. A source that compiled before there were lead-ins gives the same rows and warnings.
 
 ## Other rules
 - A season is in the listeners' dates. A broadcast belongs to the date on which it starts for them,
@@ -47,7 +53,11 @@ Where there are transmitters, rules 1, 2, 4 and 7 hold for each program on each 
   program on it gets one error.
 - With `--transmitter` and an unknown name, the warnings are still printed.
 - A row that runs to midnight stops at 24:00.
-- Broadcasts of one program that touch or overlap become one stretch on the air.
+- Broadcasts of one program that touch or overlap become one stretch on the air. So do two whose gap
+  is filled by a lead-in.
+- A lead-in that would begin before the year 0000 is an error, as a broadcast there is. That's judged
+  before giving way.
+- An error in a lead-in's length is at the program's first line, even if the clause is on a later one.
 - Rows follow the order of the transmitters, then of the programs in the source, and then of their
   first minutes.
 - A row's first and last dates are days on which it's on the air.
@@ -59,8 +69,11 @@ Where there are transmitters, rules 1, 2, 4 and 7 hold for each program on each 
 - A name has to have a visible character. A blank Braille cell counts as one.
 - After `except on` or `only on`, a date is a date even if a list has it as its name. In quotes, it's
   the list.
-- `via` and `gives way to` are only clauses in a source that declares a transmitter. In the middle of
-  a list, `via` is still a name if it's in quotes, or a comma, `and` or the statement's end follows.
+- In a source that declares no transmitter, `via` gets the error that there's no transmitter with
+  that name, and `gives way to` the error that the programs share none.
+- In the middle of a list, `via` and `with` are still names if they're in quotes, or a comma, `and` or
+  the statement's end follows. So is `with` if a clause follows, and so is `via` then, if the source
+  declares no transmitter.
 - `except on` wins over `only on`, and `only on` never adds a day that the weekdays or the season
   leave out.
 - `weekdays` is Monday to Friday in every zone.
