@@ -81,7 +81,8 @@ test "a bad zone isn't also reported as missing" {
 
 test "a clause that isn't indented is an error, and isn't lost" {
   expect errors_of("program a: daily at noon for an hour in Berlin\nexcept on 2027-05-01") == [
-    "in:2: expected 'season', 'zone', 'dates', 'program' or an indented line, but found 'except'",
+    "in:2: expected 'season', 'zone', 'dates', 'transmitter', 'program' or an indented line, "
+      + "but found 'except'",
   ]
 }
 
@@ -235,6 +236,11 @@ test "a program can't give way to one that's unknown, listed twice or never on i
     ]
   expect errors_of(with_clauses([("a", "via A, gives way to b, \" b\""), ("b", "via A")]))
     == ["in:4: ' b' is already listed after 'gives way to'"]
+}
+
+test "with no transmitters, there's none to give way on" {
+  expect errors_of("{programs_named(["a", "b"])}, gives way to a")
+    == ["in:2: 'b' gives way to 'a', but they share no transmitter"]
 }
 
 test "each program on a circle is reported, even if no transmitter carries them all" {

@@ -43,9 +43,9 @@ pub fn Definitions.add(edit self, edit statement: Statement) {
   } else if statement.eat("transmitter") {
     @add_transmitter(edit statement)
   } else {
-    // A source with no transmitters keeps the errors that it had before there were any.
-    more = if @transmitters.is_empty() { "" } else { "'transmitter', " }
-    fail statement.expected("'season', 'zone', 'dates', {more}'program' or an indented line")
+    fail statement.expected(
+      "'season', 'zone', 'dates', 'transmitter', 'program' or an indented line"
+    )
   }
 }
 

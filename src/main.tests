@@ -433,3 +433,14 @@ test "a program only gives way to what's really on the air" with scenarios {
     }
   })
 }
+
+test "if the transmitters are left out, the error names the one that's missing" with scenarios {
+  season = """
+    season: 2027-03-28 to 2027-10-30
+    program News: weekdays at 19:00 for 30 minutes in Berlin, except on 2027-05-06, via Nauen
+    """
+  with_tool(() => {
+    expect run_season(season)
+      == CommandResult { exit_code: 1, stderr: "season:2: there's no transmitter named 'Nauen'\n" }
+  })
+}

@@ -8,19 +8,13 @@ import ./slots { Ending, Slot, StartTime, Treatment }
 import ./statements { Mention, Report, Statement }
 import ./values
 
-table Clause   | words: Str     | needs_transmitters: Bool {
-  except_on    | "except on"    | false
-  only_on      | "only on"      | false
-  if_skipped   | "if skipped"   | false
-  if_repeated  | "if repeated"  | false
-  via          | "via"          | true
-  gives_way_to | "gives way to" | true
-}
-
-// A source with no transmitters is read as it was before there were any, when `via` was only a
-// name.
-fn Clause.is_open_to(self, definitions: Definitions) -> Bool {
-  not (@needs_transmitters and definitions.transmitters.is_empty())
+table Clause   | words: Str {
+  except_on    | "except on"
+  only_on      | "only on"
+  if_skipped   | "if skipped"
+  if_repeated  | "if repeated"
+  via          | "via"
+  gives_way_to | "gives way to"
 }
 
 // weekdays at seven in the evening for 30 minutes in Berlin, except on holidays
@@ -33,8 +27,7 @@ pub fn read_phrase(edit statement: Statement, name: Str, definitions: Definition
 
   while not statement.is_at_end() {
     _ = values.eat_separator(edit statement)
-    clause =
-      next_clause(statement, definitions) else fail statement.expected(clause_choices(definitions))
+    clause = next_clause(statement) else fail statement.expected(clause_choices())
     statement.need(clause.words)
     if seen.has(clause) {
       fail statement.refusal("the phrase already says '{clause.words}'")
@@ -62,17 +55,11 @@ pub fn read_phrase(edit statement: Statement, name: Str, definitions: Definition
   phrase
 }
 
-fn next_clause(statement: Statement, definitions: Definitions) -> Clause? {
-  Clause.all.first_where(
-    clause => clause.is_open_to(definitions) and statement.is_next(clause.words)
-  )
+fn next_clause(statement: Statement) -> Clause? {
+  Clause.all.first_where(clause => statement.is_next(clause.words))
 }
 
-fn clause_choices(definitions: Definitions) -> Text {
-  one_of(
-    Clause.all.filter(clause => clause.is_open_to(definitions)).map(clause => "'{clause.words}'")
-  )
-}
+fn clause_choices() -> Text { one_of(Clause.all.map(clause => "'{clause.words}'")) }
 
 fn one_of(choices: [Text]) -> Text {
   "{choices[..choices.size - 1].join(", ")} or {choices[choices.size - 1]}"
@@ -83,10 +70,17 @@ fn has_next_item(edit statement: Statement, definitions: Definitions) -> Bool {
   if not values.eat_separator(edit statement) { return false }
 
   // With no transmitter after it, `via` can only be a name.
-  next_clause(statement, definitions) is none
-    or statement.is_last("via")
-    or statement.is_next("via ,")
-    or statement.is_next("via and")
+  next_clause(statement) is none
+    or is_before_separator_or_end(statement, "via")
+    or (definitions.transmitters.is_empty() and is_before_clause(statement, "via"))
+}
+
+fn is_before_separator_or_end(statement: Statement, word: Str) -> Bool {
+  statement.is_last(word) or statement.is_next("{word} ,") or statement.is_next("{word} and")
+}
+
+fn is_before_clause(statement: Statement, word: Str) -> Bool {
+  Clause.all.any(clause => statement.is_next("{word} {clause.words}"))
 }
 
 fn read_slot(edit statement: Statement, definitions: Definitions) -> Slot {

@@ -82,7 +82,8 @@ test "bad clauses" {
   expect message_of("{daily} except on off,")
     == "expected a date or the name of some dates, but the statement ends"
   expect message_of("{daily} unless")
-    == "expected 'except on', 'only on', 'if skipped' or 'if repeated', but found 'unless'"
+    == "expected 'except on', 'only on', 'if skipped', 'if repeated', 'via' or 'gives way to', "
+      + "but found 'unless'"
 }
 
 const three = "transmitter A\ntransmitter \"B 2\"\ntransmitter via"
@@ -110,12 +111,16 @@ test "bad lists of transmitters" {
       + "but found 'unless'"
 }
 
-test "with no transmitters, 'via' is a name like any other" {
-  rest = each("", ", off", " and off", " if skipped cancel")
+test "with no transmitters, 'via' is still a name where it can't be a clause" {
+  rest = each("", ", off", " and off", " if skipped cancel", " if repeated cancel", " only on off")
   phrase = phrase_of("{daily} except on off, via{rest}", "dates via: 2027-05-09")
   expect days_of_may(phrase.except_on) == [1, 3, 9]
-  expect message_of("{daily} via A")
-    == "expected 'except on', 'only on', 'if skipped' or 'if repeated', but found 'via'"
+}
+
+test "with no transmitters, 'via' names one that's unknown" {
+  before = each("", ",", ", except on off,", " only on off and", ", gives way to News,")
+  expect message_of("{daily}{before} via Nauen", each("", "dates via: 2027-05-09"))
+    == "there's no transmitter named 'Nauen'"
 }
 
 test "with transmitters, 'via' is still a name where it can't be a clause" {
