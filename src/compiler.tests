@@ -291,3 +291,20 @@ test "the longest changeover reaches from one end of the calendar to the other" 
   expect schedule.warnings.map(report => report.text())
     == ["in:5: 'first' has no broadcasts this season"]
 }
+
+test "a lead-in's bad length is reported at the program's line, wherever it's written" {
+  length = each("0 minutes", "2 hours", "99999999999 hours", "90 seconds", "-3 minutes")
+  errors = errors_of("\n{programs_named(["a"])},\n  with {length} of lead-in")
+  expect errors.map(error => copy error[..5]) == ["in:2:"]
+}
+
+test "a lead-in may start with the calendar, but not before it" {
+  text = """
+    season: 0000-01-01 to 0000-01-02
+    zone Here: +00:00
+    program a: daily at 00:05 for an hour in Here, with
+    """
+  expect errors_of("{text} 5 minutes of lead-in", others: []) == []
+  expect errors_of("{text} 6 minutes of lead-in", others: [])
+    == ["in:3: 'a' of 0000-01-01 falls outside the years 0000 to 9999"]
+}

@@ -46,6 +46,8 @@ pub type Ending = lasts(UpToTwoDays) | stops(UnderADay)
 type UpToTwoDays = Int where 1 <= it <= 2880
 type UnderADay = Int where 1 <= it < 1440
 
+type UpToAnHour = Int where 1 <= it <= 60
+
 pub type Style = digits | am_pm | words
 
 // It starts within two hours of the time of the changes, so that it's often in doubt.
@@ -56,6 +58,7 @@ pub data Show {
   style: Style = :digits,
   except_on: Listed? = none,
   only_on: Listed? = none,
+  lead_in: UpToAnHour? = none,
   if_skipped: Choice?,
   if_repeated: Choice?,
 } where if_skipped != :both
@@ -160,6 +163,7 @@ fn Show.lines(self, name: Str, zone: Str, clocks: Clocks) -> List<Text> {
     lists.push(listed.statement("{name}-off"))
   }
 
+  if @lead_in is some(length) { program += ", with {@style.length(length)} of lead-in" }
   if @if_skipped is some(choice) { program += ", if skipped {choice.words}" }
   if @only_on is some(listed) {
     program += ", only on {listed.items("{name}-on")}"

@@ -444,3 +444,113 @@ test "if the transmitters are left out, the error names the one that's missing" 
       == CommandResult { exit_code: 1, stderr: "season:2: there's no transmitter named 'Nauen'\n" }
   })
 }
+
+test "a lead-in moves each start, and no stop" with scenarios {
+  season = """
+    season: 2027-03-15 to 2027-04-16
+    program News: weekdays at 19:00 for 30 minutes in Berlin, with 3 minutes of lead-in
+    program Mailbag: Fridays from 9 pm to 10 pm in "New York"
+    """
+  with_tool(() => {
+    expect run_season(season) == CommandResult {
+      stdout: """
+        first       last        days     start  stop   program
+        2027-03-15  2027-03-26  MTWTF..  17:57  18:30  News
+        2027-03-29  2027-04-16  MTWTF..  16:57  17:30  News
+        2027-03-20  2027-04-17  .....S.  01:00  02:00  Mailbag
+
+        """,
+    }
+  })
+}
+
+test "a lead-in may cross midnight, and fall before the season or on a date that's left out"
+    with scenarios {
+  season = """
+    season: 2027-06-07 to 2027-06-27
+    program Midnight: Mondays at 00:00 for 20 minutes in Berlin, except on 2027-06-13, 2027-06-21,
+      with 10 minutes of lead-in
+    program Daybreak: Mondays at 05:47 for 30 minutes in Kathmandu, with 5 minutes of lead-in
+    """
+  with_tool(() => {
+    expect run_season(season) == CommandResult {
+      stdout: """
+        first       last        days     start  stop   program
+        2027-06-06  2027-06-13  ......S  21:50  22:20  Midnight
+        2027-06-06  2027-06-20  ......S  23:57  24:00  Daybreak
+        2027-06-07  2027-06-21  M......  00:00  00:32  Daybreak
+
+        """,
+    }
+  })
+}
+
+test "a lead-in is real minutes, isn't in a broadcast's length, and is canceled with it"
+    with scenarios {
+  season = """
+    season: 2027-03-21 to 2027-04-04
+    program Early: Sundays at 03:00 for 30 minutes in Berlin, with 10 minutes of lead-in
+    program Owl: Sundays at 02:30 for 15 minutes in Berlin, if skipped cancel, with 2 minutes of lead-in
+    program Night: Sundays from 01:00 to 04:00 in Berlin, with 5 minutes of lead-in
+    """
+  with_tool(() => {
+    expect run_season(season) == CommandResult {
+      stdout: """
+        first       last        days     start  stop   program
+        2027-03-21  2027-03-21  ......S  01:50  02:30  Early
+        2027-03-28  2027-04-04  ......S  00:50  01:30  Early
+        2027-03-21  2027-03-21  ......S  01:28  01:45  Owl
+        2027-04-04  2027-04-04  ......S  00:28  00:45  Owl
+        2027-03-20  2027-03-27  .....S.  23:55  24:00  Night
+        2027-03-21  2027-03-21  ......S  00:00  03:00  Night
+        2027-03-28  2027-04-04  ......S  00:00  02:00  Night
+        2027-04-03  2027-04-03  .....S.  22:55  24:00  Night
+
+        """,
+      stderr: "warning: season:4: 'Night' of 2027-03-28 is 60 minutes shorter, "
+        + "because the clocks change during it\n",
+    }
+  })
+}
+
+test "each of both clocks' broadcasts has a lead-in" with scenarios {
+  season = """
+    season: 2027-10-24 to 2027-11-07
+    program Owl: Sundays at 02:30 for 15 minutes in Berlin, with 4 minutes of lead-in,
+      if repeated use both clocks
+    """
+  with_tool(() => {
+    expect run_season(season) == CommandResult {
+      stdout: """
+        first       last        days     start  stop   program
+        2027-10-24  2027-10-31  ......S  00:26  00:45  Owl
+        2027-10-31  2027-11-07  ......S  01:26  01:45  Owl
+
+        """,
+    }
+  })
+}
+
+test "a lead-in of over an hour is refused" with scenarios {
+  season = """
+    season: 2027-03-28 to 2027-10-30
+    program News: weekdays at 19:00 for 30 minutes in Berlin, with 61 minutes of lead-in
+    """
+  with_tool(() => {
+    expect run_season(season) == CommandResult {
+      exit_code: 1,
+      stderr: "season:2: a lead-in has to last from 1 minute to 1 hour\n",
+    }
+  })
+}
+
+test "a second lead-in is refused" with scenarios {
+  season = """
+    season: 2027-03-28 to 2027-10-30
+    program News: weekdays at 19:00 for 30 minutes in Berlin, with 3 minutes of lead-in, with 2 minutes of lead-in
+    """
+  with_tool(() => {
+    expect run_season(season)
+      == CommandResult { exit_code: 1, stderr: "season:2: the phrase already says 'with'\n" }
+  })
+}

@@ -89,6 +89,17 @@ fn warning(show: Show, lasted: Int) -> Text? {
   "is {change}, because the clocks change during it"
 }
 
+// Each time that a program comes on the air, it does so this much earlier. They come back in order.
+pub fn with_lead_in(minutes: Set<Int>, lead_in: Int) -> List<Int> {
+  var on_air = copy minutes
+  for minute in minutes {
+    if minutes.has(minute - 1) { continue }
+    for early in minute - lead_in..minute { on_air.add(early) }
+  }
+
+  on_air.keys().sorted()
+}
+
 // What the model makes of one program. Its minutes are in order.
 data Verdict { minutes: List<Int>, warnings: List<Text>, errors: List<Text> }
 
@@ -114,7 +125,7 @@ fn verdict(clocks: Clocks, show: Show, line: Int) -> Verdict {
     warnings.push("programs:{line}: 'p{line}' has no broadcasts this season")
   }
 
-  Verdict { minutes: minutes.keys().sorted(), warnings, errors }
+  Verdict { minutes: with_lead_in(minutes, show.lead_in else 0), warnings, errors }
 }
 
 fn minutes_in(text: Str) -> Int {

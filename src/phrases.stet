@@ -50,6 +50,9 @@ pub fn DateLists.has(self, day: Day) -> Bool {
   @lists.any(dates => dates.has(day))
 }
 
+// In minutes. It's 0 for a program that has none.
+pub type LeadIn = Int where 0 <= it <= 60
+
 // Its weekdays and dates are the listeners', and go by the day on which a broadcast starts.
 pub data Phrase {
   name: Text,
@@ -59,6 +62,7 @@ pub data Phrase {
   except_on: DateLists = DateLists {},
   via: Set<Int> = Set(),  // These are indexes of the source's transmitters.
   gives_way_to: List<Mention> = [],
+  lead_in: LeadIn = 0,
 }
 
 // What the weekdays, `except on` and `only on` mean. Each of them can only take days away.
@@ -111,9 +115,12 @@ pub fn Phrase.lower(self, season: DateRange) -> List<Row> {
   claim if succeeds { rows.are_fewest(result) }
   claim fails == @has_trouble_in(season)
 
-  rows.fold(@name, pieces.split_at_midnight(@minutes(season)))
+  var on_air = @minutes(season)
+  on_air.open_early(@lead_in)
+  rows.fold(@name, pieces.split_at_midnight(on_air))
 }
 
+// These leave out the lead-in, but the calendar has room for it.
 pub fn Phrase.minutes(self, season: DateRange) -> MinuteSet {
   claim if succeeds {
     every minute: Int { is_in(result.spans, minute) == @describes(season, minute) }
@@ -145,6 +152,11 @@ fn Phrase.expand(self, season: DateRange) -> List<Span> {
     if not @is_due_on(day) { continue }
     todays = @slot.broadcasts_on(day) catch trouble {
       troubles.push((day, trouble))
+      continue
+    }
+
+    if todays.any(span => span.start - @lead_in < calendar.start_of_time) {
+      troubles.push((day, :outside_calendar))
       continue
     }
 

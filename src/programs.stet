@@ -3,7 +3,7 @@ import ./calendar { DateRange }
 import ./clocks { DoubtKind }
 import ./definitions { Definitions }
 import ./names { appearance }
-import ./phrases { DateLists, Dates, Phrase }
+import ./phrases { DateLists, Dates, LeadIn, Phrase }
 import ./slots { Ending, Slot, StartTime, Treatment }
 import ./statements { Mention, Report, Statement }
 import ./values
@@ -15,6 +15,7 @@ table Clause   | words: Str {
   if_repeated  | "if repeated"
   via          | "via"
   gives_way_to | "gives way to"
+  lead_in      | "with"
 }
 
 // weekdays at seven in the evening for 30 minutes in Berlin, except on holidays
@@ -42,6 +43,7 @@ pub fn read_phrase(edit statement: Statement, name: Str, definitions: Definition
       :if_repeated => phrase.slot.if_repeated = read_treatment(edit statement, :repeated)
       :via => phrase.via = read_via(edit statement, definitions)
       :gives_way_to => phrase.gives_way_to = read_favored(edit statement, definitions)
+      :lead_in => phrase.lead_in = read_lead_in(edit statement)
     }
   }
 
@@ -69,10 +71,12 @@ fn one_of(choices: [Text]) -> Text {
 fn has_next_item(edit statement: Statement, definitions: Definitions) -> Bool {
   if not values.eat_separator(edit statement) { return false }
 
-  // With no transmitter after it, `via` can only be a name.
+  // With no transmitter after it, `via` can only be a name, and so can `with` with no length.
   next_clause(statement) is none
     or is_before_separator_or_end(statement, "via")
     or (definitions.transmitters.is_empty() and is_before_clause(statement, "via"))
+    or is_before_separator_or_end(statement, "with")
+    or is_before_clause(statement, "with")
 }
 
 fn is_before_separator_or_end(statement: Statement, word: Str) -> Bool {
@@ -172,6 +176,15 @@ fn read_favored(edit statement: Statement, definitions: Definitions) -> List<Men
     mentions.push(mention)
     if not has_next_item(edit statement, definitions) { return mentions }
   }
+}
+
+// Reads "3 minutes of lead-in". A bad length is reported at the program's own line.
+fn read_lead_in(edit statement: Statement) -> LeadIn {
+  place = statement.place()
+  minutes = values.amount_of_time(edit statement) catch report { fail Report { ..report, place } }
+  statement.need("of lead-in")
+  if LeadIn.of(minutes) is some(lead_in) and lead_in > 0 { return lead_in }
+  fail Report { place, message: "a lead-in has to last from 1 minute to 1 hour" }
 }
 
 table wording(treatment: Treatment) -> Str {

@@ -82,8 +82,8 @@ test "bad clauses" {
   expect message_of("{daily} except on off,")
     == "expected a date or the name of some dates, but the statement ends"
   expect message_of("{daily} unless")
-    == "expected 'except on', 'only on', 'if skipped', 'if repeated', 'via' or 'gives way to', "
-      + "but found 'unless'"
+    == "expected 'except on', 'only on', 'if skipped', 'if repeated', 'via', 'gives way to' or "
+      + "'with', but found 'unless'"
 }
 
 const three = "transmitter A\ntransmitter \"B 2\"\ntransmitter via"
@@ -107,8 +107,8 @@ test "bad lists of transmitters" {
   expect message_of("{daily} via{each("", " A,")}", three)
     == "expected the name of a transmitter, but the statement ends"
   expect message_of("{daily} via A unless", three)
-    == "expected 'except on', 'only on', 'if skipped', 'if repeated', 'via' or 'gives way to', "
-      + "but found 'unless'"
+    == "expected 'except on', 'only on', 'if skipped', 'if repeated', 'via', 'gives way to' or "
+      + "'with', but found 'unless'"
 }
 
 test "with no transmitters, 'via' is still a name where it can't be a clause" {
@@ -134,4 +134,40 @@ test "with transmitters, 'via' is still a name where it can't be a clause" {
     "{three}\ndates via: 2027-05-09",
   )
   expect days_of_may(phrase.except_on) == [1, 3, 9] and phrase.via == Set.of([0, 2])
+}
+
+test "a lead-in is from a minute to an hour, and is given once at most" {
+  (length, minutes) =
+    each(("a minute", 1), ("Three Minutes", 3), ("60 minutes", 60), ("1 hour", 60))
+  expect phrase_of("{daily} with {length} of lead-in").lead_in == minutes
+  expect phrase_of(daily).lead_in == 0
+  for bad in ["0 minutes", "61 minutes", "1 hour 1 minute"] {
+    expect message_of("{daily} with {bad} of lead-in")
+      == "a lead-in has to last from 1 minute to 1 hour"
+  }
+
+  expect message_of("{daily} with {length}") == "expected 'of lead-in', but the statement ends"
+  expect message_of("{daily} with {length} of lead-in, with {length} of lead-in")
+    == "the phrase already says 'with'"
+}
+
+test "a lead-in ends any list" {
+  list = each("except on off", "only on 2027-05-01", "via A", "gives way to y")
+  via = if list == "via A" { "" } else { "via A" }
+  text = "{daily} {list}{each(",", " and", ", and", "")} WITH an hour of lead-in {via}"
+  expect phrase_of(text, three).lead_in == 60
+}
+
+test "'with' is still a name where no length follows it" {
+  named = "dates with: 2027-05-09"
+  rest = each("", ", off", " and off", " if skipped cancel", " only on off")
+  phrase = phrase_of("{daily} except on off, with{rest}", named)
+  expect days_of_may(phrase.except_on) == [1, 3, 9] and phrase.lead_in == 0
+
+  both = phrase_of(
+    "{daily} except on off, with via A, with gives way to y, with with a minute of lead-in",
+    "{named}\ntransmitter A\ntransmitter with",
+  )
+  expect days_of_may(both.except_on) == [1, 3, 9] and both.via == Set.of([0, 1])
+  expect both.gives_way_to.map(mention => mention.name) == ["y", "with"] and both.lead_in == 1
 }

@@ -60,6 +60,12 @@ pub fn MinuteSet.last_starting_before(self, minute: Int) -> Span? {
   @spans.get(@spans.partition_point(span => span.start < minute) - 1)
 }
 
+// Each stretch starts this much earlier, and joins the one before if it reaches it.
+pub fn MinuteSet.open_early(edit self, lead_in: Minutes) {
+  if lead_in == 0 { return }
+  self = MinuteSet.of(@spans.map(span => Span { start: span.start - lead_in, stop: span.stop }))
+}
+
 pub fn MinuteSet.without(self, other: MinuteSet) -> MinuteSet {
   claim every minute: Int {
     is_in(result.spans, minute) == (is_in(@spans, minute) and not is_in(other.spans, minute))

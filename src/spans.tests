@@ -34,3 +34,9 @@ test "a span is widened on both sides, as far as the calendar goes" {
   expect span.widened(5) == Span { start: 5, stop: 25 }
   expect span.widened(calendar.total_minutes) == Span { start: start_of_time, stop: end_of_time }
 }
+
+test "spans that open early keep their stops, unless the next one reaches them" {
+  var set = MinuteSet.of(spans_of([(0, 10), (12, 20), (23, 30), (34, 40)]))
+  set.open_early(3)
+  expect set.spans == spans_of([(-3, 30), (31, 40)])
+}
