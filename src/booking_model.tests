@@ -1,8 +1,8 @@
 // Compares the whole compiler, on sources with transmitters, with a slow model that asks of every
 // minute what's on. The model shares no code with it. Minutes count from Monday, March 1, 2027.
-import ./compiler { SourceFile }
+import ./compiler { Schedule, SourceFile }
 import ./drawn { date_of }
-import ./model { expect_short_list, read_row, transmitted_minutes }
+import ./model { PrintedRow, expect_short_list, read_row, transmitted_minutes, with_lead_in }
 import ./output
 
 const days = 3
@@ -11,11 +11,13 @@ const days = 3
 type Start = Int where -12 <= it <= 12
 type Length = Int where 1 <= it <= 15
 type Changeover = Int where 0 <= it <= 6
+type LeadIn = Int where 1 <= it <= 20
 
 // It may only give way to those with a higher priority, so that there's no circle.
 data Show {
   start: Start,
   length: Length,
+  lead_in: LeadIn?,
   is_off: [Bool; days],
   is_on_first: Bool,
   is_on_both: Bool,
@@ -25,8 +27,13 @@ data Show {
 
 type Shows = List<Show> where 2 <= it.size <= 5
 
-// If it `is_polite`, no program ignores one with a higher priority, and so nothing can clash.
+// If it `is_polite`, no program ignores one with a higher priority, and so only a lead-in can
+// cause a clash.
 data Station { changeovers: [Changeover; 2], shows: Shows, is_polite: Bool }
+
+fn Station.without_lead_ins(self) -> Station {
+  Station { ..self, shows: @shows.map(show => Show { ..show, lead_in: none }) }
+}
 
 fn Show.uses(self, transmitter: Int) -> Bool { @is_on_both or @is_on_first == (transmitter == 0) }
 
@@ -51,6 +58,7 @@ fn Station.text(self) -> Text {
     text += [1, 0].filter(each => show.uses(each)).map(each => "t{each}").join(", ")
     favored = up_to(@shows.size).filter(other => @gives_way(at, other)).map(other => "p{other}")
     if not favored.is_empty() { text += ", gives way to {favored.join(", ")}" }
+    if show.lead_in is some(length) { text += ", with {length} minutes of lead-in" }
     off = up_to(days).filter(day => show.is_off[day]).map(day => "{date_of(day)}")
     if not off.is_empty() { text += ", except on {off.join(", ")}" }
     text += "\n"
@@ -63,17 +71,22 @@ fn Station.text(self) -> Text {
   text + "season: {date_of(0)} to {date_of(days - 1)}\nzone Here: +00:00"
 }
 
-// The minutes in which a program is really on a transmitter, in order.
-fn Station.minutes(self, program: Int, transmitter: Int) -> List<Int> {
+// The minutes in which a program would be on a transmitter if there were no lead-ins.
+fn Station.minutes_left(self, program: Int, transmitter: Int) -> List<Int> {
   show = @shows[program]
   if not show.uses(transmitter) { return [] }
   taken = up_to(@shows.size)
     .filter(other => @gives_way(program, other))
-    .flat_map(other => @minutes(other, transmitter))
+    .flat_map(other => @minutes_left(other, transmitter))
   up_to(days)
     .filter(day => not show.is_off[day])
     .flat_map(day => up_to(show.length).map(at => day * 1440 + show.start.floor_mod(1440) + at))
     .filter(minute => taken.all(other => (minute - other).abs() > @changeovers[transmitter]))
+}
+
+// The minutes in which a program is really on a transmitter, in order.
+fn Station.minutes(self, program: Int, transmitter: Int) -> List<Int> {
+  with_lead_in(Set.of(@minutes_left(program, transmitter)), @shows[program].lead_in else 0)
 }
 
 fn Station.clashing_minutes(self, program: Int, other: Int, transmitter: Int) -> List<Int> {
@@ -85,14 +98,18 @@ fn Station.clashing_minutes(self, program: Int, other: Int, transmitter: Int) ->
   ).sorted()
 }
 
+const advice = "; a lead-in counts as time on the air, and is added after any giving way"
+
 fn Station.error(self, program: Int, transmitter: Int) -> Text? {
   (other, minutes) = try up_to(program)
     .map(other => (other, @clashing_minutes(program, other, transmitter)))
     .filter(((_, minutes)) => not minutes.is_empty())
     .min_by(((other, minutes)) => (minutes[0], other))
+  has_lead_in = [program, other].any(each => @shows[each].lead_in is not none)
   "in:{program + 1}: 'p{program}' clashes with 'p{other}' on 't{transmitter}', "
-    + "first at {date_of(minutes[0] / 1440)} {clock(minutes[0])} UTC "
-    + "and last on {date_of(minutes[minutes.size - 1] / 1440)}"
+    + "first at {date_of(minutes[0].floor_div(1440))} {clock(minutes[0])} UTC "
+    + "and last on {date_of(minutes[minutes.size - 1].floor_div(1440))}"
+    + if has_lead_in { advice } else { "" }
 }
 
 fn Station.warnings(self, program: Int) -> List<Text> {
@@ -104,14 +121,16 @@ fn Station.warnings(self, program: Int) -> List<Text> {
 
 fn without_padding(line: Str) -> Text { line.words().list().join(" ") }
 
-test "each transmitter gets the model's minutes, or else its clashes are reported" (
-  station: Station,
-) {
+fn Station.compile(self) -> Schedule {
+  compiler.compile([SourceFile { name: "in", text: @text() }])
+}
+
+fn expect_agreement(station: Station) {
   programs = up_to(station.shows.size)
   errors = programs.flat_map(program => up_to(2).filter_map(each => station.error(program, each)))
-  expect errors.is_empty() or not station.is_polite
+  expect errors.is_empty() or not station.is_polite or station != station.without_lead_ins()
 
-  schedule = compiler.compile([SourceFile { name: "in", text: station.text() }]) catch found {
+  schedule = station.compile() catch found {
     expect not errors.is_empty() and found.reports.map(report => report.text()) == errors
     return
   }
@@ -136,4 +155,50 @@ test "each transmitter gets the model's minutes, or else its clashes are reporte
   }
 
   expect output.as_table(schedule.listing).lines().map(without_padding) == whole
+}
+
+test "each transmitter gets the model's minutes, or else its clashes are reported" (
+  station: Station,
+) {
+  expect_agreement(station.without_lead_ins())
+}
+
+test "that's so with lead-ins too" (station: Station) { expect_agreement(station) }
+
+fn printed_rows(schedule: Schedule, program: Int, transmitter: Int) -> List<PrintedRow> {
+  text = output.as_table(schedule.listing.only("t{transmitter}") else panic("it's declared"))
+  text.lines()[1..].map(read_row).filter(row => row.name == "p{program}")
+}
+
+fn last_minutes(rows: [PrintedRow]) -> List<Int> {
+  minutes = transmitted_minutes(rows)
+  minutes.filter(minute => not minutes.has(minute + 1))
+}
+
+// This compares the compiler with itself, and so doesn't rest on the model's idea of a lead-in.
+test "a lead-in moves no stop, and changes no warning and no other program's rows" (
+  drawn: Station,
+  lead_in: LeadIn,
+) {
+  plain = Station { ..drawn.without_lead_ins(), is_polite: true }
+  before = plain.compile()
+  for early in 0..plain.shows.size {
+    var station = copy plain
+    station.shows[early].lead_in = lead_in
+    after = station.compile() catch found {
+      expect found.reports.all(report => report.message.contains("'p{early}'"))
+      expect found.reports.all(report => report.message.ends_with(advice))
+      continue
+    }
+
+    expect after.warnings == before.warnings
+    for transmitter in 0..2 {
+      for program in 0..plain.shows.size {
+        had = printed_rows(before, program, transmitter)
+        has = printed_rows(after, program, transmitter)
+        expect program == early or has == had
+        expect last_minutes(has) == last_minutes(had)
+      }
+    }
+  }
 }

@@ -348,11 +348,18 @@ fn book_programs(source: Source) -> List<Timetable> {
 
 fn clash_report(source: Source, transmitter: Int, clash: Clash) -> Report {
   (later, earlier) = (source.programs[clash.later], source.programs[clash.earlier])
+  advice = if later.phrase.lead_in > 0 or earlier.phrase.lead_in > 0 {
+    "; a lead-in counts as time on the air, and is added after any giving way"
+  } else {
+    ""
+  }
+
   Report {
     place: later.place,
     message: "'{later.phrase.name}' clashes with '{earlier.phrase.name}' "
       + "on '{source.transmitters[transmitter].name}', "
-      + "first at {minute_text(clash.first)} UTC and last on {date_text(day_of(clash.last))}",
+      + "first at {minute_text(clash.first)} UTC and last on {date_text(day_of(clash.last))}"
+      + advice,
   }
 }
 
@@ -377,6 +384,7 @@ fn requests_of(source: Source) -> List<Request> {
     requests.push(Request {
       name: program.phrase.name,
       minutes,
+      lead_in: program.phrase.lead_in,
       via: program.phrase.via,
       gives_way_to: Set.of(source.precedence.gives_way_to[at]),
       rank: source.precedence.ranks[at],

@@ -299,12 +299,14 @@ test "a lead-in's bad length is reported at the program's line, wherever it's wr
 }
 
 test "a lead-in may start with the calendar, but not before it" {
+  (declared, via) = each(("", ""), ("transmitter A", "via A"))
   text = """
     season: 0000-01-01 to 0000-01-02
     zone Here: +00:00
-    program a: daily at 00:05 for an hour in Here, with
+    {declared}
+    program a: daily at 00:05 for an hour in Here {via} with
     """
   expect errors_of("{text} 5 minutes of lead-in", others: []) == []
   expect errors_of("{text} 6 minutes of lead-in", others: [])
-    == ["in:3: 'a' of 0000-01-01 falls outside the years 0000 to 9999"]
+    == ["in:4: 'a' of 0000-01-01 falls outside the years 0000 to 9999"]
 }

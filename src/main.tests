@@ -554,3 +554,78 @@ test "a second lead-in is refused" with scenarios {
       == CommandResult { exit_code: 1, stderr: "season:2: the phrase already says 'with'\n" }
   })
 }
+
+test "a program opens early on each of its transmitters" with scenarios {
+  season = """
+    season: 2027-03-28 to 2027-10-30
+    transmitter Nauen: 5 minutes between programs
+    transmitter Issoudun
+    program News: weekdays at 19:00 for 30 minutes in Berlin, via Nauen, Issoudun, with an hour of lead-in
+    program Hills: Tuesdays at 12:00 for 30 minutes in Kathmandu, with 1 minute of lead-in, via Issoudun
+    program Mailbag: Fridays from 9 pm to 10 pm in "New York", via Nauen
+    """
+  with_tool(() => {
+    expect run_season(season) == CommandResult {
+      stdout: """
+        first       last        days     start  stop   transmitter  program
+        2027-03-29  2027-10-29  MTWTF..  16:00  17:30  Nauen        News
+        2027-04-03  2027-10-30  .....S.  01:00  02:00  Nauen        Mailbag
+        2027-03-29  2027-10-29  MTWTF..  16:00  17:30  Issoudun     News
+        2027-03-30  2027-10-26  .T.....  06:14  06:45  Issoudun     Hills
+
+        """,
+    }
+  })
+}
+
+// News is on from 17:00 to 17:30 UTC.
+fn beside_news(news_clauses: Str, music: Str) -> Text {
+  """
+    season: 2027-07-01
+    transmitter Nauen: 5 minutes between programs
+    program News: daily at 19:00 for 30 minutes in Berlin, via Nauen {news_clauses}
+    program Music: daily from {music} via Nauen
+    """
+}
+
+fn lead_in_clash(time: Str) -> CommandResult {
+  CommandResult {
+    exit_code: 1,
+    stderr: "season:4: 'Music' clashes with 'News' on 'Nauen', "
+      + "first at 2027-07-01 {time} UTC and last on 2027-07-01; "
+      + "a lead-in counts as time on the air, and is added after any giving way\n",
+  }
+}
+
+test "a lead-in needs the changeover before it, even from a program that gives way" with scenarios {
+  lead_in = "with 3 minutes of lead-in"
+  clause = each("", "gives way to News")
+  with_tool(() => {
+    expect run_season(beside_news(lead_in, "18:00 to 18:52 in Berlin {clause}")) == CommandResult {
+      stdout: """
+        first       last        days     start  stop   transmitter  program
+        2027-07-01  2027-07-01  ...T...  16:57  17:30  Nauen        News
+        2027-07-01  2027-07-01  ...T...  16:00  16:52  Nauen        Music
+
+        """,
+    }
+
+    expect run_season(beside_news(lead_in, "18:00 to 18:53 in Berlin {clause}"))
+      == lead_in_clash("16:57")
+  })
+}
+
+test "a program that starts late or comes back has no room for its lead-in" with scenarios {
+  clauses = "in Berlin, gives way to News, with 3 minutes of lead-in"
+  with_tool(() => {
+    expect run_season(beside_news("", "{each("18:00", "19:15")} to 22:00 {clauses}"))
+      == lead_in_clash("17:32")
+
+    // One that only stops early has room, and one with nothing left has no lead-in.
+    expect run_season(beside_news("", "18:00 to 19:15 {clauses}")).stdout
+      .ends_with("15:57  16:55  Nauen        Music\n")
+    silent = run_season(beside_news("", "18:55 to 19:15 {clauses}"))
+    expect silent.stderr == "warning: season:4: 'Music' has no broadcasts this season\n"
+    expect silent.exit_code == 0 and not silent.stdout.contains("Music")
+  })
+}

@@ -13,7 +13,8 @@ pub data Transmitter { name: Text, changeover: Minutes }
 // What a program asks for. Programs and transmitters go by their indexes in the source's order.
 pub data Request {
   name: Text,
-  minutes: MinuteSet,
+  minutes: MinuteSet,  // These leave out the lead-in.
+  lead_in: Minutes,
   via: Set<Int>,
   gives_way_to: Set<Int>,
   rank: Int,  // It's higher than those of the programs that it gives way to.
@@ -139,8 +140,11 @@ pub fn book(all: [Transmitter], requests: [Request]) -> List<Timetable> {
       }
     }
 
-    aired = give_way(requests, carried[at], transmitter.changeover)
+    // Lead-ins come after giving way, so that they move no other program, and before the search for
+    // clashes, so that they can't book the transmitter twice.
+    var aired = give_way(requests, carried[at], transmitter.changeover)
     prove is_left_on(aired, requests, at, transmitter.changeover)
+    add_lead_ins(edit aired, requests)
     clashes.refuse_any(aired, transmitter.changeover) catch own {
       found.append(own.list.map(clash => (at, clash)))
       continue
@@ -273,6 +277,10 @@ fn what_is_left(
   }
 
   wanted.without(MinuteSet.of(taken))
+}
+
+fn add_lead_ins(edit aired: Map<Int, MinuteSet>, requests: [Request]) {
+  for program, edit minutes in aired { minutes.open_early(requests[program].lead_in) }
 }
 
 fn rows_of(requests: [Request], aired: Map<Int, MinuteSet>) -> List<Row> {
