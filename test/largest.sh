@@ -54,3 +54,9 @@ code=0
 test "$code" = 1
 test ! -s out
 expect_messages 50000 'is only known from 2027-01-01 to 2027-12-31'
+
+# Each of the 50,000 programs has the longest lead-in.
+sed '/^program/s/$/, with an hour of lead-in/' wide > early
+"$PROGRAM" early > out
+expect_rows 150000
+test "$(grep -c -e '17:00  19:00' -e '16:00  18:00' out)" = 150000

@@ -23,6 +23,22 @@ END
 "$PROGRAM" long > out
 diff expected out
 
+# The longest lead-in, every day, with just the changeover before it.
+cat > early <<'END'
+season: 0000-01-01 to 9999-12-31
+zone Here: +00:00
+transmitter A: 5 minutes between programs
+program Relay: daily from 00:00 to 10:55 in Here, via A, gives way to News
+program News: daily at noon for an hour in Here, via A, with an hour of lead-in
+END
+cat > expected <<'END'
+first       last        days     start  stop   transmitter  program
+0000-01-01  9999-12-31  MTWTFSS  00:00  10:55  A            Relay
+0000-01-01  9999-12-31  MTWTFSS  11:00  13:00  A            News
+END
+"$PROGRAM" early > out
+diff expected out
+
 cat > month <<'END'
 season: 2027-01-01 to 2027-01-31
 zone Here: +00:00
