@@ -38,13 +38,13 @@ spec fn have_own_names(all: [Program]) -> Bool {
   }
 }
 
-// Each minute of each program is in exactly one row that has its name. No other minute is in a row
-// with that name, and no row has any other name.
+// Each minute of each program, with its lead-in, is in exactly one row that has its name. No other
+// minute is in a row with that name, and no row has any other name.
 spec fn are_rows_of(rows: [Row], all: [Program], season: DateRange) -> Bool {
   (every program in all {
     every minute: Int {
       rows_airing(rows, program.phrase.name, minute)
-        == if program.phrase.describes(season, minute) { 1 } else { 0 }
+        == if program.phrase.airs(season, minute) { 1 } else { 0 }
     }
   })
     and every row in rows {
@@ -67,6 +67,7 @@ spec fn Source.is_request_of(self, at: Int, request: Request) -> Bool {
   some(program) = @programs.get(at) else return false
   some(favored) = @precedence.gives_way_to.get(at) else return false
   request.name == program.phrase.name
+    and request.lead_in == program.phrase.lead_in
     and request.via == program.phrase.via
     and (every other: Int { request.gives_way_to.has(other) == favored.has(other) })
     and every minute: Int {

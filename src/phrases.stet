@@ -89,8 +89,21 @@ pub spec fn Phrase.describes(self, season: DateRange, minute: Int) -> Bool {
   any day in season.first..=season.last { @describes_on(day, minute) }
 }
 
+// Whether the phrase describes this minute, or has it in a lead-in.
+pub spec fn Phrase.airs(self, season: DateRange, minute: Int) -> Bool {
+  any later: Int {
+    minute <= later <= minute + @lead_in and @describes(season, later)
+  }
+}
+
+spec fn Phrase.opens_before_calendar_on(self, day: Day) -> Bool {
+  any minute: Int {
+    @slot.is_on_air(day, minute) and minute - @lead_in < calendar.start_of_time
+  }
+}
+
 spec fn Phrase.has_trouble_on(self, day: Day) -> Bool {
-  @asks_for(day) and @slot.is_refused_on(day)
+  @asks_for(day) and (@slot.is_refused_on(day) or @opens_before_calendar_on(day))
 }
 
 pub spec fn Phrase.has_trouble_in(self, season: DateRange) -> Bool {
@@ -101,10 +114,10 @@ pub spec fn Phrase.has_trouble_in(self, season: DateRange) -> Bool {
 pub data TroubledDays { days: List<(Day, Trouble)> } where not days.is_empty()
 
 pub fn Phrase.lower(self, season: DateRange) -> List<Row> {
-  // Each minute that the phrase describes is in exactly one row, and no other minute is in any.
+  // Each minute of the broadcasts and their lead-ins is in exactly one row, and no other is in any.
   claim if succeeds {
     every minute: Int {
-      result.count(row => row.has(minute)) == if @describes(season, minute) { 1 } else { 0 }
+      result.count(row => row.has(minute)) == if @airs(season, minute) { 1 } else { 0 }
     }
   }
 
@@ -155,6 +168,7 @@ fn Phrase.expand(self, season: DateRange) -> List<Span> {
       continue
     }
 
+    prove every span in todays { @slot.is_on_air(day, span.start) }
     if todays.any(span => span.start - @lead_in < calendar.start_of_time) {
       troubles.push((day, :outside_calendar))
       continue

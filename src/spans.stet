@@ -60,9 +60,35 @@ pub fn MinuteSet.last_starting_before(self, minute: Int) -> Span? {
   @spans.get(@spans.partition_point(span => span.start < minute) - 1)
 }
 
+// Whether the spans have this minute, or one that's at most `lead_in` later.
+pub spec fn is_in_soon(spans: [Span], lead_in: Int, minute: Int) -> Bool {
+  any later: Int { minute <= later <= minute + lead_in and is_in(spans, later) }
+}
+
+spec fn stops_at(spans: [Span], minute: Minute) -> Bool {
+  is_in(spans, minute - 1) and not is_in(spans, minute)
+}
+
 // Each stretch starts this much earlier, and joins the one before if it reaches it.
 pub fn MinuteSet.open_early(edit self, lead_in: Minutes) {
+  claim every minute: Int {
+    is_in(@spans, minute) == is_in_soon(old @spans, lead_in, minute)
+  }
+
+  // It never goes off the air where it didn't before, and a stop is only lost to the next lead-in.
+  claim every minute: Minute {
+    stops_at(@spans, minute)
+      == (stops_at(old @spans, minute) and not is_in_soon(old @spans, lead_in, minute))
+  }
+
   if lead_in == 0 { return }
+
+  prove every span in @spans {
+    every minute in span.start - lead_in..span.stop { is_in_soon(@spans, lead_in, minute) }
+  } by {
+    prove is_in(@spans, max(minute, span.start))
+  }
+
   self = MinuteSet.of(@spans.map(span => Span { start: span.start - lead_in, stop: span.stop }))
 }
 

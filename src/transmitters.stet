@@ -5,7 +5,7 @@ import ./calendar { Minutes }
 import ./clashes { Clash, are_clashing, is_on }
 import ./pieces
 import ./rows { Row, are_fewest, rows_airing }
-import ./spans { MinuteSet, Span, is_in }
+import ./spans { MinuteSet, Span, is_in, is_in_soon }
 
 // Its `changeover` is how long it has to be off the air between two different programs.
 pub data Transmitter { name: Text, changeover: Minutes }
@@ -32,39 +32,18 @@ pub spec fn have_own_names(requests: [Request]) -> Bool {
   }
 }
 
-// Whether the rows have a program that this one gives way to, within the changeover of this minute.
-spec fn Request.gives_way_in(
-  self,
-  rows: [Row],
-  requests: [Request],
-  changeover: Int,
-  minute: Int,
-) -> Bool {
-  any favored in 0..requests.size {
-    @gives_way_to.has(favored) and any near in minute - changeover..=minute + changeover {
-      rows_airing(rows, requests[favored].name, near) > 0
-    }
-  }
+// Whether the program is on in this minute, or at most its lead-in later.
+spec fn is_on_soon(left: Map<Int, MinuteSet>, program: Int, lead_in: Int, minute: Int) -> Bool {
+  left.get(program) is some(minutes) and is_in_soon(minutes.spans, lead_in, minute)
 }
 
-// Each minute that a program asks of the transmitter, and doesn't give way, is in exactly one row
-// that has its name. No other minute is in a row with that name, and no row has any other name.
-pub spec fn are_rows_for(
-  rows: [Row],
-  requests: [Request],
-  transmitter: Int,
-  changeover: Int,
-) -> Bool {
-  (every request in requests {
+// Each minute that's left of a program, or is in its lead-in, is in exactly one row that has its
+// name. No other minute is in a row with that name, and no row has any other name.
+spec fn are_rows_for(rows: [Row], requests: [Request], left: Map<Int, MinuteSet>) -> Bool {
+  (every program, request in requests {
     every minute: Int {
       rows_airing(rows, request.name, minute)
-        == if request.via.has(transmitter)
-            and is_in(request.minutes.spans, minute)
-            and not request.gives_way_in(rows, requests, changeover, minute) {
-              1
-            } else {
-              0
-            }
+        == if is_on_soon(left, program, request.lead_in, minute) { 1 } else { 0 }
     }
   }) and are_named_after(rows, requests)
 }
@@ -96,11 +75,14 @@ pub spec fn are_safe(rows: [Row], changeover: Int) -> Bool {
 pub spec fn Timetable.is_right(self, all: [Transmitter], at: Int, requests: [Request]) -> Bool {
   0 <= at < all.size
     and @transmitter == all[at].name
-    and are_rows_for(@rows, requests, at, all[at].changeover)
     and has_fewest_each(@rows, requests)
+    and any left: Map<Int, MinuteSet> {
+      is_left_on(left, requests, at, all[at].changeover) and are_rows_for(@rows, requests, left)
+    }
 }
 
-// Whether `aired` has just the transmitter's programs, each with what's left of it.
+// Whether `aired` has just the transmitter's programs, each with what's left of it. No lead-in has
+// any part in that.
 spec fn is_left_on(
   aired: Map<Int, MinuteSet>,
   requests: [Request],
@@ -112,11 +94,26 @@ spec fn is_left_on(
   }) and every program, _ in aired { has_given_way(aired, requests, program, changeover) }
 }
 
+// Whether `aired` has just what's `left` of each program, and its lead-ins.
+spec fn has_lead_ins(
+  aired: Map<Int, MinuteSet>,
+  left: Map<Int, MinuteSet>,
+  requests: [Request],
+) -> Bool {
+  (every program: Int { aired.has(program) == left.has(program) })
+    and every program, request in requests {
+      every minute: Int {
+        is_on(aired, program, minute) == is_on_soon(left, program, request.lead_in, minute)
+      }
+    }
+}
+
 pub spec fn has_clash(all: [Transmitter], requests: [Request]) -> Bool {
   any at, transmitter in all {
-    any aired: Map<Int, MinuteSet> {
-      is_left_on(aired, requests, at, transmitter.changeover)
-        and are_clashing(aired, transmitter.changeover)
+    any left: Map<Int, MinuteSet> {
+      is_left_on(left, requests, at, transmitter.changeover) and any aired: Map<Int, MinuteSet> {
+        has_lead_ins(aired, left, requests) and are_clashing(aired, transmitter.changeover)
+      }
     }
   }
 }
@@ -143,7 +140,8 @@ pub fn book(all: [Transmitter], requests: [Request]) -> List<Timetable> {
     // Lead-ins come after giving way, so that they move no other program, and before the search for
     // clashes, so that they can't book the transmitter twice.
     var aired = give_way(requests, carried[at], transmitter.changeover)
-    prove is_left_on(aired, requests, at, transmitter.changeover)
+    spec left = aired
+    prove is_left_on(left, requests, at, transmitter.changeover)
     add_lead_ins(edit aired, requests)
     clashes.refuse_any(aired, transmitter.changeover) catch own {
       found.append(own.list.map(clash => (at, clash)))
@@ -151,7 +149,7 @@ pub fn book(all: [Transmitter], requests: [Request]) -> List<Timetable> {
     }
 
     own_rows = rows_of(requests, aired)
-    proof rows_are_right(own_rows, requests, aired, at, transmitter.changeover)
+    prove are_rows_for(own_rows, requests, left)
     proof rows_are_safe(own_rows, requests, aired, transmitter.changeover)
     timetables.push(Timetable { transmitter: transmitter.name, rows: own_rows })
   }
@@ -280,6 +278,8 @@ fn what_is_left(
 }
 
 fn add_lead_ins(edit aired: Map<Int, MinuteSet>, requests: [Request]) {
+  claim has_lead_ins(aired, old aired, requests)
+
   for program, edit minutes in aired { minutes.open_early(requests[program].lead_in) }
 }
 

@@ -7,8 +7,7 @@ proof fn one_more_program(rows: [Row], more: [Row], all: [Program], at: Int, sea
   require has_fewest_each(rows, all[..at]), are_fewest(more)
   require every row in more { row.phrase == all[at].phrase.name }
   require every minute: Int {
-    more.count(row => row.has(minute))
-      == if all[at].phrase.describes(season, minute) { 1 } else { 0 }
+    more.count(row => row.has(minute)) == if all[at].phrase.airs(season, minute) { 1 } else { 0 }
   }
 
   claim are_rows_of(rows + more, all[..at + 1], season)

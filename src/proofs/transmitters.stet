@@ -103,25 +103,6 @@ proof fn one_more_program(
   }
 }
 
-proof fn rows_are_right(
-  rows: [Row],
-  requests: [Request],
-  aired: Map<Int, MinuteSet>,
-  transmitter: Int,
-  changeover: Minutes,
-) {
-  require are_rows_of(rows, requests, aired, requests.size)
-  require is_left_on(aired, requests, transmitter, changeover)
-  claim are_rows_for(rows, requests, transmitter, changeover)
-
-  prove every request in requests {
-    every minute: Int {
-      request.gives_way_in(rows, requests, changeover, minute)
-        == any favored in request.gives_way_to { is_near(aired, favored, changeover, minute) }
-    }
-  }
-}
-
 proof fn rows_are_safe(
   rows: [Row],
   requests: [Request],
