@@ -15,13 +15,11 @@ proof fn one_more_program(rows: [Row], more: [Row], all: [Program], at: Int, sea
 
   name = all[at].phrase.name
   prove every row in rows { row.phrase != name }
-  prove (rows + more).filter(row => row.phrase == name) == more
   prove every done in all[..at] {
     (rows + more).filter(row => row.phrase == done.phrase.name)
       == rows.filter(row => row.phrase == done.phrase.name)
   }
 
-  prove every minute: Int { rows_airing(rows, name, minute) == 0 }
   prove every minute: Int {
     rows_airing(more, name, minute) == more.count(row => row.has(minute))
   }
