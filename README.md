@@ -73,6 +73,7 @@ Days and dates are the listeners', and go by the day on which a broadcast starts
 | `only on 2027-07-01 to 2027-08-31` | Leaves out all others. |
 | `if skipped TREATMENT` | For a start or a last minute that the clocks jump over. |
 | `if repeated TREATMENT` | For one that they show twice. |
+| `with 3 minutes of lead-in` | Comes on the air that much earlier, from 1 minute to 1 hour. |
 | `via Nauen, Issoudun` | The transmitters that carry it. Once a source declares any, every program needs this. |
 | `gives way to News, Final` | The programs that it makes room for on a transmitter. |
 
@@ -129,6 +130,21 @@ or to make a circle.
 A program that has rows gets a warning for each of its transmitters where nothing is left. Whether a
 broadcast is shorter or longer than written is judged once, before giving way.
 
+## Lead-ins
+
+    program News: weekdays at 19:00 for 30 minutes in Berlin, with 3 minutes of lead-in
+
+Each time that News comes on the air, on each of its transmitters, it does so three minutes earlier,
+so in summer its row is 16:57 to 17:30. Those are real minutes, counted back from the start. A clock
+change within them needs no treatment, and they go out even before the season or on a date that the
+phrase leaves out. A canceled broadcast has none, and "shorter" and "longer" are judged without them.
+
+A lead-in moves no stop, and changes no other program's rows. So giving way is worked out first, as
+if there were no lead-ins. They're then added, and count as time on the air when clashes are judged.
+A lead-in therefore needs free time on its transmitter, with the changeover before it, and
+`gives way to` doesn't make that room. If the example under Transmitters gave a lead-in to News,
+it would clash with the end of Music. If it gave one to Music, it would clash where Music comes back.
+
 ## How long a clock table is good for
 
 The whole season has to lie within the known dates of each zone that a program names, or else it's
@@ -159,27 +175,33 @@ These are proved:
 
 - Once the files have been cut into statements, every `program` statement becomes one program, and
   no two have the same name.
-- With no transmitters, each minute of a program's broadcasts is in exactly one row with its name,
-  and no other minute is in any. No row has any other name. A row is read as a transmitter would, by
-  universal dates and weekdays, so this covers the split at midnight and the shift of weekday.
-- With transmitters, that's so on each one that carries the program, less just the minutes within
-  the changeover of that transmitter's rows for the programs that it gives way to. It has no minutes
-  on any other transmitter.
+- With no transmitters, each minute of a program's broadcasts and their lead-ins is in exactly one
+  row with its name, and no other minute is in any. No row has any other name. A row is read as a
+  transmitter would, by universal dates and weekdays, so this covers the split at midnight and the
+  shift of weekday.
+- With transmitters, that's so on each one that carries the program, for what's left of it and the
+  lead-in before each stretch of that. What's left is its broadcasts, less just the minutes within
+  the changeover of what's left there of the programs that it gives way to. No lead-in has a part in
+  that. It has no minutes on any other transmitter.
+- Adding a lead-in makes no new stop, and only removes one if it fills the gap to the program's next
+  stretch on the air.
 - No transmitter's rows have two programs in one minute, or less than its changeover between two.
+  That includes lead-ins.
 - A program is due on just those days of the season that have one of its weekdays, aren't listed
   after `except on`, and are listed after `only on` if it has that clause.
-- Before any giving way, a broadcast starts when the listeners' clocks show its time, unless they
-  skip that time.
-- Before any giving way, a broadcast whose times aren't skipped or repeated goes out once. It lasts
-  its length, or exactly as long as the clocks are between its start and its stop. Apart from a
-  clash, it's only refused at the edges of the years 0000 to 9999.
+- Before any giving way or lead-in, a broadcast starts when the listeners' clocks show its time,
+  unless they skip that time.
+- Before any giving way or lead-in, a broadcast whose times aren't skipped or repeated goes out once.
+  It lasts its length, or exactly as long as the clocks are between its start and its stop. Apart
+  from a clash, it's only refused at the edges of the years 0000 to 9999.
 - Each treatment does what the table above says, and moves only an end that's in doubt. Only
   `cancel` drops a broadcast, and only `use both clocks` doubles one.
 - If one broadcast that's due has a start, or a last minute before a written stop, that's skipped or
   repeated and has no treatment, no program gets any rows.
 - There are no rows if any day of the season is outside the known dates of a program's zone.
 - Apart from those two causes, a source that has been read is only refused if a treatment leaves a
-  broadcast no time, one falls outside those years, or what's left after giving way has a clash.
+  broadcast no time, one or its lead-in falls outside those years, or what's left after giving way
+  has a clash once the lead-ins are added.
 - Every program has a row, or the warning that it has none. The command writes each of the compiled
   warnings to standard error once, in order, before the table.
 - For any one day, the amounts by which its `from … to` broadcasts are shorter or longer than
@@ -196,10 +218,13 @@ These are proved:
 These are only tested:
 
 - Reading the files, cutting them into statements, and turning words into times, lengths, weekdays,
-  dates, zones, transmitters and treatments. That includes refusing `if skipped use both clocks`,
-  ignoring or refusing byte-order marks, and working out a zone's known dates.
+  dates, zones, transmitters, lead-ins and treatments. That includes refusing `if skipped use both
+  clocks` or a lead-in's length, ignoring or refusing byte-order marks, and working out a zone's known
+  dates.
 - Finding the names after `via` and `gives way to`, and refusing bad lists and circles.
-- That a source with no transmitters gets the same table and messages as before there were any.
+- That a source with no transmitters, or no lead-ins, gets the same rows and warnings as before there
+  were any. That includes one that has `via` or `with` as a name.
+- That a lead-in leaves the other programs' minutes folded into the very same rows.
 - That names which look the same count as one.
 - How a row is written in the table, and the order of the rows.
 - That broadcasts which touch are joined, and that a row's first and last dates are on the air.
@@ -212,6 +237,7 @@ The tests draw sources of up to three programs in two zones, and compare the pri
 warnings and the reports of times in doubt with a minute-by-minute model. The number of rows is
 compared with an exhaustive search. Other tests draw clock tables and seasons around the ends of
 years, and compare the errors with the rule for known dates. A second model does the rows, the
-clashes and the warnings of up to five programs on two transmitters. The built program is compared
-with Python's zoneinfo for a year of every real zone, and is run on a season of 10,000 years, and on
-50,000 programs, zones or transmitters.
+clashes and the warnings of up to five programs on two transmitters. Both models have lead-ins, and
+the second one's sources are also compiled with and without one, and compared. The built program is
+compared with Python's zoneinfo for a year of every real zone, and is run on a season of 10,000
+years, and on 50,000 programs, zones or transmitters.
