@@ -166,68 +166,79 @@ last known date is timed as if the table were complete.
 
 ## What's proved, and what's tested
 
-The proofs start from the season, the zones, the transmitters and the phrases as they've been read,
-with their names looked up, and end with the rows that go into the table. They cover every run that
-doesn't panic. Any overflow or index that isn't proved safe is checked at run time, and so is that
-a program's minutes are worked out after those of the programs that it gives way to.
+The proofs cover the middle of the job: from the source as it has been read to the list of rows.
+Reading the source, and writing those rows out as a table, are only tested. The proofs hold for every
+run that doesn't stop with an internal error (a panic). A few things are checked on each run, and
+would stop it that way: some sums and indexes, and that a program is worked out after those that it
+gives way to.
 
-These are proved:
+### Proved
 
-- Once the files have been cut into statements, every `program` statement becomes one program, and
-  no two have the same name.
-- With no transmitters, each minute of a program's broadcasts and their lead-ins is in exactly one
-  row with its name, and no other minute is in any. No row has any other name. A row is read as a
-  transmitter would, by universal dates and weekdays, so this covers the split at midnight and the
-  shift of weekday.
-- With transmitters, that's so on each one that carries the program, for what's left of it and the
-  lead-in before each stretch of that. What's left is its broadcasts, less just the minutes within
-  the changeover of what's left there of the programs that it gives way to. No lead-in has a part in
-  that. It has no minutes on any other transmitter.
-- Adding a lead-in makes no new stop, and only removes one if it fills the gap to the program's next
-  stretch on the air.
-- No transmitter's rows have two programs in one minute, or less than its changeover between two.
-  That includes lead-ins.
-- A program is due on just those days of the season that have one of its weekdays, aren't listed
-  after `except on`, and are listed after `only on` if it has that clause.
-- Before any giving way or lead-in, a broadcast starts when the listeners' clocks show its time,
-  unless they skip that time.
-- Before any giving way or lead-in, a broadcast whose times aren't skipped or repeated goes out once.
-  It lasts its length, or exactly as long as the clocks are between its start and its stop. Apart
-  from a clash, it's only refused at the edges of the years 0000 to 9999.
-- Each treatment does what the table above says, and moves only an end that's in doubt. Only
-  `cancel` drops a broadcast, and only `use both clocks` doubles one.
-- If one broadcast that's due has a start, or a last minute before a written stop, that's skipped or
-  repeated and has no treatment, no program gets any rows.
-- There are no rows if any day of the season is outside the known dates of a program's zone.
-- Apart from those two causes, a source that has been read is only refused if a treatment leaves a
-  broadcast no time, one or its lead-in falls outside those years, or what's left after giving way
-  has a clash once the lead-ins are added.
-- Every program has a row, or the warning that it has none. The command writes each of the compiled
-  warnings to standard error once, in order, before the table.
-- For any one day, the amounts by which its `from … to` broadcasts are shorter or longer than
-  written are all found, once each, and no others. Turning them into warnings is only tested.
-- A program's rows with the same hours don't overlap in their dates, and no shorter list of such
-  rows has the same hours on the same days. That's so on each transmitter, if there are any.
-- The command compiles as many files as were named, unless its command line is refused, it's asked
-  for help or a file can't be read.
-- It prints rows just when that compilation succeeds, unless `--transmitter` names none in the
-  source, and then it exits with 2. Its table is made from all the compiled rows, or all of the named
-  transmitter's, and no others. Apart from help, it exits with 0 just when that table has been
-  printed.
+When a program goes out, before any giving way or lead-in:
 
-These are only tested:
+- It's due on just those days of the season that have one of its weekdays, aren't listed after
+  `except on`, and are listed after `only on` if it has that clause.
+- A broadcast starts when the listeners' clocks show its time, unless they skip that time.
+- A broadcast whose times aren't skipped or repeated goes out once. It lasts its length, or exactly
+  as long as the clocks are between its start and its stop.
+- Each treatment does what the table above says, and moves only a start or a stop that's in doubt.
+  Only `cancel` drops a broadcast, and only `use both clocks` doubles one.
+
+The rows, read as a transmitter would read them, by universal dates and weekdays:
+
+- Each `program` statement that's read becomes one program, and no two have the same name. Every row
+  has a program's name.
+- Each minute of a program's broadcasts and lead-ins is in exactly one of its rows, and no other
+  minute is in any. That covers the split at midnight and the shift of weekday.
+- With transmitters, that's so on each one that carries the program, after giving way. It has no rows
+  on the others.
+- A program that gives way loses just the minutes in which the other is really on that transmitter,
+  and the changeover before and after. Lead-ins play no part in that. They're added afterward, before
+  each stretch that's left.
+- A lead-in never moves the time that a program goes off the air. If it fills the gap since the
+  program was last on, the program stays on through that gap.
+- No transmitter has two programs in one minute, or less than its changeover between two. That
+  includes lead-ins.
+- A program's rows with the same hours don't overlap in their dates, and are as few as such rows can
+  be. With transmitters, that's so on each one.
+
+Errors and warnings:
+
+- No program gets any rows if a broadcast that's due has a skipped or repeated time with no
+  treatment. The times that count are its start, and the last minute before a written stop.
+- No program gets any rows if a day of the season is outside the known dates of a program's zone.
+- A source that has been read, and passes the check of known dates, is only refused for a time with
+  no treatment, a treatment that leaves a broadcast no time, a broadcast or lead-in outside the years
+  0000 to 9999, or a clash.
+- Every program has a row, or the warning that it has none.
+- Each amount by which a day's `from … to` broadcast is shorter or longer than written is worked out
+  correctly. Turning those amounts into warnings is only tested.
+
+The command:
+
+- It compiles as many files as were named, unless its command line is refused, it's asked for help or
+  a file can't be read.
+- It prints a table just when the source compiles, unless `--transmitter` names none in the source,
+  and then it exits with 2.
+- The code that writes the table is given all the rows, or all of the named transmitter's, and no
+  others. The warnings go to standard error first, in order.
+- Apart from help, it exits with 0 just when the table has been printed.
+
+### Only tested
 
 - Reading the files, cutting them into statements, and turning words into times, lengths, weekdays,
   dates, zones, transmitters, lead-ins and treatments. That includes refusing `if skipped use both
-  clocks` or a lead-in's length, ignoring or refusing byte-order marks, and working out a zone's known
-  dates.
+  clocks` or a lead-in's length, and ignoring or refusing byte-order marks.
+- Working out a zone's known dates, and that a season within them passes the check.
 - Finding the names after `via` and `gives way to`, and refusing bad lists and circles.
+- That names which look the same count as one.
+- That the printed table has one line for each row, in the right order, with the right dates, days,
+  times, transmitter and program.
+- That broadcasts which touch are joined, and that a row's first and last dates are on the air.
+- That a lead-in leaves the other programs' rows written just as they were. Their minutes are proved
+  to stay the same.
 - That a source with no transmitters, or no lead-ins, gets the same rows and warnings as before there
   were any. That includes one that has `via` or `with` as a name.
-- That a lead-in leaves the other programs' minutes folded into the very same rows.
-- That names which look the same count as one.
-- How a row is written in the table, and the order of the rows.
-- That broadcasts which touch are joined, and that a row's first and last dates are on the air.
 - Which errors and other warnings are listed, with their lines, dates, words and order, and that a
   program with rows isn't said to have none. That includes the program and the minutes that a clash
   names, and the warning for a transmitter where nothing is left.
