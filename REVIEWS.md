@@ -52,3 +52,61 @@ In a copy, I planted three slips together, and `stet prove` still passed:
 - A season that ends on a zone's last known date was refused.
 
 README.md could be read as ruling these out by proof, and now says that they're only tested.
+
+## 2027-01-08, a second look (at 0c6dff2)
+
+I found no bug. The code is the same as in the review above, so I tried what that one left out.
+
+### What I tried
+- 20,000 random sources, against builds from before lead-ins, before transmitters and before known
+  dates, with names such as `via`, `with`, `and` and `to`. The rows and exit codes were the same, and
+  so were the warnings in the two later builds.
+- 1990 to 2037 in all 599 real zones, against Python's zoneinfo, with `from … to`, lead-ins, either
+  clock and `cancel`. The minutes and the warnings agreed. Four zones were refused, rightly, since a
+  treatment left a broadcast no time.
+- 2,000 sources with transmitters, shuffled and split between two files, one with CR LF. The exit
+  codes, rows and warnings stayed the same but for order and line numbers, and `--transmitter`
+  printed just its part of the table.
+- 3,000 random webs of `gives way to`, for the lines and words of the errors about circles.
+- Every minute of the day in each way of writing it, malformed dates and lengths, wide and invisible
+  characters in names, and file names that aren't UTF-8.
+- Warnings to a pipe with no reader, slow pipes that don't block, and a limit on the output's size.
+- 20,000 files, 200,000 dates in a list, 20,000 lists in a clause, and ten years of a program on 20
+  transmitters that gives way to 36,000 others. Each took under 2 s.
+
+### For the owner to decide
+These go on from the seven above. I saw each of them, with the zones in examples/clocks.txt.
+
+8. **Two seasons in a row can book a transmitter twice where they meet.** A broadcast isn't cut at
+   a season's edge, and clashes and giving way are only judged within one season.
+
+       transmitter Nauen
+       program Music: daily from 18:00 to 22:00 in "New York", via Nauen, gives way to News
+       program News: daily at 06:00 for 30 minutes in Kathmandu, via Nauen
+
+   The season 2027-03-28 to 2027-10-30 puts Music on Nauen from 00:00 to 02:00 on 31 October. The
+   season 2027-10-31 to 2027-12-31 puts News there from 00:15 to 00:45 that day. Both exit with 0
+   and no warning. Compiled as one season, Music makes room.
+9. **A `#` in a transmitter's name, without quotes, drops the rest of the line with no message.**
+   README.md asks for the quotes, but here what's left of each line is still valid:
+
+       dates holidays: 2027-05-06
+       transmitter Nauen #2: 5 minutes between programs
+       program News: weekdays at 19:00 for 30 minutes in Berlin, via Nauen #2, except on holidays
+       program Music: weekdays at 19:30 for 30 minutes in Berlin, via Nauen #2
+
+   In the summer season, the rows are for `Nauen`, News goes out on the holiday, and Music follows it
+   with no changeover. With the quotes, it's a clash.
+10. **A season with no end lasts one day.** `season: 2027-03-28` compiles, and a daily program gets
+    one day's rows with no message. The tests rely on that, but README.md gives only `DATE to DATE`.
+11. **Some likely slips give very long broadcasts, with no message.** `from 10 pm to 12 pm` and
+    `from 10:00 to midnight` each last 14 hours. `weekdays at 19:00 for 30 hours` overlaps itself,
+    and stays on from Monday to Saturday.
+12. **A name with a mark of text direction is refused.** U+200E, U+200F and U+061C are common in
+    pasted Arabic, Persian and Hebrew. They get "this line has a control character", which doesn't
+    say which or where, and they can't be seen. NOTES.md says that a phrase finds a name whatever its
+    invisible characters, and gives no exception. `--transmitter` does ignore these marks.
+
+One warning gives the wrong reason. `from 02:30 to 03:31 in Berlin, if skipped use the old clock` is
+rightly 60 minutes shorter on 2027-03-28, but not "because the clocks change during it". They change
+half an hour before it starts.
