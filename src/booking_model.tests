@@ -119,6 +119,24 @@ fn Station.warnings(self, program: Int) -> List<Text> {
   silent.filter(each => @shows[program].uses(each)).map(each => "{start} on 't{each}' this season")
 }
 
+// The transmitters are declared after the programs.
+fn Station.join_warnings(self, transmitter: Int) -> List<Text> {
+  minutes = up_to(@shows.size).flat_map(program => @minutes(program, transmitter))
+  start = "in:{@shows.size + transmitter + 1}: 't{transmitter}' is on the air"
+  var warnings = List<Text>()
+  if minutes.min() is some(first) and first < 0 {
+    time = "{date_of(first.floor_div(1440))} {clock(first)}"
+    warnings.push("{start} from {time} UTC, so check it against the previous season")
+  }
+
+  if minutes.max() is some(last) and last + @changeovers[transmitter] >= days * 1440 {
+    time = "{date_of(last.floor_div(1440))} {clock(last + 1).replace("00:00", "24:00")}"
+    warnings.push("{start} until {time} UTC, so check it against the next season")
+  }
+
+  warnings
+}
+
 fn without_padding(line: Str) -> Text { line.words().list().join(" ") }
 
 fn Station.compile(self) -> Schedule {
@@ -138,6 +156,7 @@ fn expect_agreement(station: Station) {
   expect errors == []
   expect schedule.warnings.map(report => report.text())
     == programs.flat_map(program => station.warnings(program))
+      + up_to(2).flat_map(transmitter => station.join_warnings(transmitter))
 
   var whole: List<Text> = ["first last days start stop transmitter program"]
   for transmitter in 0..2 {
