@@ -26,12 +26,15 @@ Where there are transmitters, rules 1, 2, 4 and 7 hold for each program on each 
 8. When there's a table, every program has either a row or the warning that it has none.
 9. A source that compiled before a change to the program, and still does, has the same rows.
 10. No rows are printed for a season that passes the known dates of a zone that it uses.
-11. No transmitter is given two programs in one minute, or less than its changeover between two.
-    A lead-in counts as part of its program.
+11. No season gives a transmitter two programs in one minute, or less than its changeover between
+    two. A lead-in counts as part of its program.
 12. A source with no transmitters or lead-ins gives the same rows, warnings and exit code as before
     there were any, unless it has a byte-order mark inside a comment. Errors may be reworded.
 13. A lead-in makes no program stop earlier or later, and changes no other program's rows.
-14. A source that compiled before there were lead-ins gives the same rows and warnings.
+14. A source that compiled before there were lead-ins gives the same rows and warnings, apart from
+    the warnings about the previous and the next season.
+15. If two seasons in a row give a transmitter the same changeover, and neither warns about the other,
+    their rows together never clash on it.
 
 ## Other rules
 - A season is in the listeners' dates. A broadcast belongs to the date on which it starts for them,
@@ -46,6 +49,9 @@ Where there are transmitters, rules 1, 2, 4 and 7 hold for each program on each 
 - A program with no rows on any transmitter gets one warning at its line, whatever the cause.
 - Warnings follow the order of the programs. A program's go by their dates, and then come those for
   the transmitters on which it has nothing left, in declared order.
+- The warnings about other seasons come last, at each transmitter's first line, in declared order and
+  with "from" before "until". They write a time as its row does, so a stop may be 24:00. A transmitter
+  with no rows gets neither.
 - Warnings change neither the rows nor the exit code, even if they can't be written.
 - Two programs may be on the air at once, unless they're on the same transmitter.
 - A changeover may be written as `0 minutes`. A program needs none between its own broadcasts.

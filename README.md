@@ -145,6 +145,28 @@ A lead-in therefore needs free time on its transmitter, with the changeover befo
 `gives way to` doesn't make that room. If the example under Transmitters gave a lead-in to News,
 it would clash with the end of Music. If it gave one to Music, it would clash where Music comes back.
 
+## Where two seasons meet
+
+Clashes and giving way are judged within one season, and a broadcast isn't cut at a season's edge.
+So two seasons in a row can each compile, and still book a transmitter twice where they meet. One
+season can't know the other, so the rows stay as they are, and the transmitter gets a warning:
+
+    'Nauen' is on the air from 2027-10-30 23:57 UTC, so check it against the previous season
+    'Nauen' is on the air until 2027-10-31 02:00 UTC, so check it against the next season
+
+The first is given if its earliest row starts before 00:00 UTC on the season's first date. The second
+is given if its latest stop, plus its changeover, is after 24:00 UTC on the season's last date. If
+both seasons give it the same changeover, and neither warns about the other, they don't clash on it.
+A source with no transmitters gets neither warning.
+
+If either one warns, check the join. Print both seasons with `--transmitter`, and compare their rows
+on the dates around it. No two programs may be on at once, or have less than the changeover between.
+
+Or have the command do it. Compile one season that covers both, with both seasons' programs under
+different names, each kept to its own dates by `only on`. A clash at the join is then an error. If
+a program of one season gives way to one of the other there, the separate tables still clash, so send
+the transmitter the rows of the joint season.
+
 ## How long a clock table is good for
 
 The whole season has to lie within the known dates of each zone that a program names, or else it's
@@ -249,6 +271,7 @@ warnings and the reports of times in doubt with a minute-by-minute model. The nu
 compared with an exhaustive search. Other tests draw clock tables and seasons around the ends of
 years, and compare the errors with the rule for known dates. A second model does the rows, the
 clashes and the warnings of up to five programs on two transmitters. Both models have lead-ins, and
-the second one's sources are also compiled with and without one, and compared. The built program is
+the second one's sources are also compiled with and without one, and compared. Two seasons in a row
+are drawn too, and their printed rows searched for a clash with no warning. The built program is
 compared with Python's zoneinfo for a year of every real zone, and is run on a season of 10,000
 years, and on 50,000 programs, zones or transmitters.

@@ -194,8 +194,15 @@ fn last_minutes(rows: [PrintedRow]) -> List<Int> {
   minutes.filter(minute => not minutes.has(minute + 1))
 }
 
+// A lead-in may put a transmitter on the air before the season, which has a warning of its own.
+fn other_warnings(schedule: Schedule) -> List<Text> {
+  schedule.warnings
+    .map(report => report.text())
+    .filter(text => not text.ends_with("previous season"))
+}
+
 // This compares the compiler with itself, and so doesn't rest on the model's idea of a lead-in.
-test "a lead-in moves no stop, and changes no warning and no other program's rows" (
+test "a lead-in moves no stop, and changes no other warning and no other program's rows" (
   drawn: Station,
   lead_in: LeadIn,
 ) {
@@ -210,7 +217,7 @@ test "a lead-in moves no stop, and changes no warning and no other program's row
       continue
     }
 
-    expect after.warnings == before.warnings
+    expect other_warnings(after) == other_warnings(before)
     for transmitter in 0..2 {
       for program in 0..plain.shows.size {
         had = printed_rows(before, program, transmitter)

@@ -5,6 +5,7 @@ import graph
 import ./calendar { DateRange, Day, date_text, day_of, minute_text }
 import ./clashes { Clash }
 import ./definitions { DefinedZone, Definitions }
+import ./joins
 import ./listings { Listing }
 import ./names { appearance }
 import ./phrases { Phrase, TroubledDays }
@@ -163,7 +164,7 @@ pub fn compile(files: [SourceFile]) -> Schedule {
     :by_transmitter(book_programs(source))
   }
 
-  warnings = warnings_for(source, listing)
+  warnings = warnings_for(source, listing) + join_warnings(source, listing)
   Schedule { listing, warnings }
 }
 
@@ -413,6 +414,16 @@ fn warnings_for(source: Source, listing: Listing) -> List<Report> {
     program.length_warnings(source.season)
       + lost.map(at => program.no_broadcasts_on(source.transmitters[at]))
   })
+}
+
+fn join_warnings(source: Source, listing: Listing) -> List<Report> {
+  :by_transmitter(timetables) = listing else return []
+  var warnings = List<Report>()
+  for at, timetable in timetables {
+    warnings.append(joins.warnings_for(source.transmitters[at], timetable.rows, source.season))
+  }
+
+  warnings
 }
 
 fn Program.no_broadcasts(self) -> Report {

@@ -273,6 +273,8 @@ test "a program is warned of each transmitter where it has nothing left, unless 
       "in:4: 'some' has no broadcasts on 'C' this season",
       "in:4: 'some' has no broadcasts on 'A' this season",
       "in:5: 'all' has no broadcasts this season",
+      "in:1: 'C' is on the air from 2026-12-31 23:00 UTC, so check it against the previous season",
+      "in:3: 'A' is on the air from 2026-12-31 23:00 UTC, so check it against the previous season",
     ]
 }
 
@@ -288,8 +290,27 @@ test "the longest changeover reaches from one end of the calendar to the other" 
     "in:5: 'first' clashes with 'last' on 'A', first at 9999-12-31 23:59 UTC and last on 9999-12-31",
   ]
   schedule = compile([SourceFile { name: "in", text: "{text}, gives way to last" }])
-  expect schedule.warnings.map(report => report.text())
-    == ["in:5: 'first' has no broadcasts this season"]
+  expect schedule.warnings.map(report => report.text()) == [
+    "in:5: 'first' has no broadcasts this season",
+    "in:3: 'A' is on the air until 9999-12-31 24:00 UTC, so check it against the next season",
+  ]
+}
+
+test "the warnings about other seasons are at a transmitter's first line, 'from' before 'until'" {
+  expect warnings_of("""
+    program a: daily at 00:30 for 25 hours in Berlin, via A, B
+    transmitter B:
+      5 minutes between programs
+    transmitter Idle: 99999 hours between programs
+    transmitter A
+    """)
+    == [
+      "in:2: 'B' is on the air from 2026-12-31 23:30 UTC, so check it against the previous season",
+      "in:2: 'B' is on the air until 2028-01-01 00:30 UTC, so check it against the next season",
+      "in:5: 'A' is on the air from 2026-12-31 23:30 UTC, so check it against the previous season",
+      "in:5: 'A' is on the air until 2028-01-01 00:30 UTC, so check it against the next season",
+    ]
+  expect warnings_of("program a: daily at 00:30 for 25 hours in Berlin") == []
 }
 
 test "a lead-in's bad length is reported at the program's line, wherever it's written" {

@@ -142,7 +142,7 @@ fn Definitions.add_transmitter(edit self, edit statement: Statement) {
     fail statement.refusal("there's already a transmitter named '{name}'")
   }
 
-  var transmitter = Transmitter { name, changeover: 0 }
+  var transmitter = Transmitter { place: statement.place(), name, changeover: 0 }
   if not statement.is_at_end() {
     statement.need(":")
     transmitter.changeover = values.amount_of_time(edit statement)

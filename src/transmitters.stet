@@ -6,9 +6,10 @@ import ./clashes { Clash, are_clashing, is_on }
 import ./pieces
 import ./rows { Row, are_fewest, rows_airing }
 import ./spans { MinuteSet, Span, is_in, is_in_soon }
+import ./statements { Place }
 
 // Its `changeover` is how long it has to be off the air between two different programs.
-pub data Transmitter { name: Text, changeover: Minutes }
+pub data Transmitter { place: Place, name: Text, changeover: Minutes }
 
 // What a program asks for. Programs and transmitters go by their indexes in the source's order.
 pub data Request {

@@ -1,0 +1,42 @@
+// Warns of a transmitter's rows that could clash with the previous season's or the next one's.
+import ./calendar { DateRange, date_text, midnight, minutes_per_day, time_text }
+import ./rows { Row }
+import ./statements { Report }
+import ./transmitters { Transmitter }
+
+// The changeover between two seasons is only counted at the end of the earlier one.
+pub fn warnings_for(transmitter: Transmitter, rows: [Row], season: DateRange) -> List<Report> {
+  var warnings = List<Report>()
+  if rows.min_by(start_of) is some(row) and start_of(row) < midnight(season.first) {
+    warnings.push(starts_early(transmitter, row))
+  }
+
+  if rows.max_by(stop_of) is some(row)
+      and stop_of(row) + transmitter.changeover > midnight(season.last) + minutes_per_day {
+    warnings.push(stops_late(transmitter, row))
+  }
+
+  warnings
+}
+
+fn start_of(row: Row) -> Int { midnight(row.first) + row.hours.start }
+
+fn stop_of(row: Row) -> Int { midnight(row.last) + row.hours.stop }
+
+fn starts_early(transmitter: Transmitter, row: Row) -> Report {
+  Report {
+    place: transmitter.place,
+    message: "'{transmitter.name}' is on the air "
+      + "from {date_text(row.first)} {time_text(row.hours.start)} UTC, "
+      + "so check it against the previous season",
+  }
+}
+
+fn stops_late(transmitter: Transmitter, row: Row) -> Report {
+  Report {
+    place: transmitter.place,
+    message: "'{transmitter.name}' is on the air "
+      + "until {date_text(row.last)} {time_text(row.hours.stop)} UTC, "
+      + "so check it against the next season",
+  }
+}
