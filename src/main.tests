@@ -692,3 +692,19 @@ test "so does one whose changeover ends after the season" with scenarios {
       == CommandResult { stdout }
   })
 }
+
+test "a '#' in a name that isn't in quotes doesn't drop the rest of the line" with scenarios {
+  season = """
+    season: 2027-03-28 to 2027-10-30
+    dates holidays: 2027-05-06
+    transmitter Nauen #2: 5 minutes between programs
+    program News: weekdays at 19:00 for 30 minutes in Berlin, via Nauen #2, except on holidays
+    """
+  with_tool(() => {
+    expect run_season(season) == CommandResult {
+      exit_code: 1,
+      stderr: "season:3: this '#' could be part of a name or the start of a comment; "
+        + "put the name in quotes, or a space after the '#'\n",
+    }
+  })
+}
