@@ -117,3 +117,28 @@ test "a byte-order mark inside a comment is an error" {
 test "a byte-order mark in a name isn't in a comment" {
   expect shown("\"#\u{feff}1\" a\u{feff}b # note") == ["#\u{feff}1|a\u{feff}b"]
 }
+
+const doubtful_comment = "this '#' could be part of a name or the start of a comment; "
+  + "put the name in quotes, or a space after the '#'"
+
+test "text after a '#' is only dropped if it's plainly a comment" {
+  lead = each("b", "b ", "  b\t", "b,", "b:", "\"b\"", "\"#b\" ", "  \"\"")
+  plain = each("", " ", " 2", "\t2", "#", "#2", " c #2", " \"", "\r", "\r\r")
+  expect shown("a\n{lead}#{plain}\nd") == shown("a\n{lead}\nd")
+}
+
+test "any other '#' that follows text is an error at its line" (next: Char) {
+  if next is ' ' | '\t' | '#' | '\u{feff}' or LineEnd.all.any(end => end.text == "{next}") {
+    return
+  }
+
+  for lead in ["b", "b ", "  b\t", "b,", "b:", "\"b\"", "\"#b\" ", "  \"\""] {
+    for after in ["{next}", "{next} # note", "2{next}", "\u{a0}{next}"] {
+      expect shown("a\n{lead}#{after}\nd") == ["in:2: {doubtful_comment}"]
+    }
+  }
+}
+
+test "a comment with a line to itself needs no space" {
+  expect shown("#1\na\n{each("", "  ", "\t", "\u{feff}")}#2, c\n  b") == ["a|b"]
+}
