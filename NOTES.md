@@ -29,10 +29,10 @@ Where there are transmitters, rules 1, 2, 4 and 7 hold for each program on each 
 11. No season gives a transmitter two programs in one minute, or less than its changeover between
     two. A lead-in counts as part of its program.
 12. A source with no transmitters or lead-ins gives the same rows, warnings and exit code as before
-    there were any, unless it has a byte-order mark inside a comment. Errors may be reworded.
+    there were any, unless a rule about comments refuses it. Errors may be reworded.
 13. A lead-in makes no program stop earlier or later, and changes no other program's rows.
 14. A source that compiled before there were lead-ins gives the same rows and warnings, apart from
-    the warnings about the previous and the next season.
+    the warnings about the previous and the next season, unless a rule about comments refuses it.
 15. If two seasons in a row give a transmitter the same changeover, and neither warns about the other,
     their rows together never clash on it.
 
@@ -93,6 +93,8 @@ Where there are transmitters, rules 1, 2, 4 and 7 hold for each program on each 
   skip or repeat overlap.
 - Lines end in LF or CR LF. Any other line break, such as a lone CR, is an error if text follows it
   on the same line, even in a comment.
+- After a comment's `#`, a line break of any kind counts as the line's end, but a no-break space
+  doesn't count as a space.
 - Byte-order marks at the start of any line are ignored, so files can be joined by `cat`. One inside
   a comment is an error, since `cat` may have put a file's first line there.
 - A zone is held to the season if any program names it, even one that's never due. Each zone that

@@ -48,8 +48,12 @@ couldn't be written. It's 141, with no message, if they go to a pipe whose reade
 ## The source
 
 All the files count as one source, in any order. A statement starts at the left margin, and indented
-lines continue it. `#` starts a comment. Case matters only in names, and a name with a space, a
-comma, a colon or a `#` goes in double quotes. A byte-order mark inside a comment is an error.
+lines continue it. Case matters only in names, and a name with a space, a comma, a colon or a `#`
+goes in double quotes.
+
+`#` starts a comment. After other text on its line, it needs a space, a tab, another `#` or the
+line's end straight after it, so `via Nauen #2` is an error. But `Nauen # 2` still starts a comment,
+and the name is then `Nauen`. A byte-order mark inside a comment is an error.
 
 | Statement | |
 |-|-|

@@ -69,11 +69,7 @@ fn words_of(line: Str, place: Place) -> List<Word> {
     _ = scanner.eat_chars_while(char => char.is_space())
     if scanner.is_at_end() { return words }
     if scanner.eat("#") {
-      // If a file ends in a comment with no line end, `cat` puts the next one's first line in it.
-      if scanner.rest.contains("\u{feff}") {
-        fail Report { place, message: "this comment has a byte-order mark, and may hide a line" }
-      }
-
+      check_comment(scanner.rest, follows_text: not words.is_empty(), place: place)
       return words
     }
 
@@ -88,6 +84,24 @@ fn words_of(line: Str, place: Place) -> List<Word> {
     }
 
     words.push(Word { text, line: place.line, is_quoted })
+  }
+}
+
+// Refuses a comment that may not be meant as one. `comment` is what follows its first `#`.
+fn check_comment(comment: Str, follows_text: Bool, place: Place) {
+  // If a file ends in a comment with no line end, `cat` puts the next one's first line in it.
+  if comment.contains("\u{feff}") {
+    fail Report { place, message: "this comment has a byte-order mark, and may hide a line" }
+  }
+
+  if follows_text
+      and scan.new(comment).peek() is some(first)
+      and not (first is ' ' | '\t' | '#' or is_line_break(first)) {
+    fail Report {
+      place,
+      message: "this '#' could be part of a name or the start of a comment; "
+        + "put the name in quotes, or a space after the '#'",
+    }
   }
 }
 
