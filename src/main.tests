@@ -708,3 +708,54 @@ test "a '#' in a name that isn't in quotes doesn't drop the rest of the line" wi
     }
   })
 }
+
+fn commented_out_at(place: Str) -> CommandResult {
+  CommandResult {
+    exit_code: 1,
+    stderr: "{place}: this line is indented, but its statement is commented out\n",
+  }
+}
+
+test "a program that's commented out doesn't give its clauses to the one above" with scenarios {
+  season = """
+    season: 2027-03-28 to 2027-10-30
+    dates holidays: 2027-05-06, 2027-05-17
+    program Mailbag: weekdays at 21:00 for 30 minutes in Berlin
+    #program News: weekdays at 19:00 for 30 minutes in Berlin,
+      except on holidays
+    """
+  with_tool(() => { expect run_season(season) == commented_out_at("season:5") })
+}
+
+test "a zone that's commented out doesn't give its changes to the one above" with scenarios {
+  zones = "zone Kathmandu: +05:45\n# {berlin_table}"
+  with_tool(() => {
+    expect run_source(zones, news_in("Kathmandu", "2027-03-28 to 2027-10-30"))
+      == commented_out_at("table:3")
+  })
+}
+
+test "other comments may stand within a statement" with scenarios {
+  season = """
+    #Summer
+    season: 2027-03-28 to 2027-10-30
+    dates holidays: 2027-05-06 # Ascension, #1 of 1
+    transmitter "Nauen #2": 5 minutes between programs ## the new one
+    program News: weekdays at 19:00 for 30 minutes in Berlin, #
+    #  with 3 minutes of lead-in,
+      #program notes are kept elsewhere
+      via "Nauen #2", except on holidays
+    # program Old: daily at noon for an hour in Berlin,
+      # via "Nauen #2"
+    """
+  with_tool(() => {
+    expect run_season(season) == CommandResult {
+      stdout: """
+        first       last        days     start  stop   transmitter  program
+        2027-03-29  2027-05-05  MTWTF..  17:00  17:30  Nauen #2     News
+        2027-05-07  2027-10-29  MTWTF..  17:00  17:30  Nauen #2     News
+
+        """,
+    }
+  })
+}
