@@ -142,3 +142,87 @@ test "any other '#' that follows text is an error at its line" (next: Char) {
 test "a comment with a line to itself needs no space" {
   expect shown("#1\na\n{each("", "  ", "\t", "\u{feff}")}#2, c\n  b") == ["a|b"]
 }
+
+type Keyword = season | zone | dates | transmitter | program
+type Casing = lower | upper | title
+
+// What a scheduler or an editor puts before a line to comment it out.
+table Hashes | text: Str {
+  bare       | "#"
+  spaced     | "# "
+  doubled    | "##"
+  twice      | "# #  "
+  tabbed     | "#\t"
+  marked     | "\u{feff}#"
+}
+
+table Tail | text: Str {
+  nothing  | ""
+  name     | " x: y"
+  colon    | ": x"
+  quote    | "\"x\""
+  comment  | " # note"
+}
+
+// Lines that belong to no statement, though some look as if they might start one.
+table Aside | text: Str {
+  blank     | ""
+  note      | "# the program below"
+  clause    | "#  except on x"
+  longer    | "# programs"
+  hyphened  | "#zone-wide"
+  quoted    | "# \"season\""
+  indented  | "  #program x"
+}
+
+type BodyLine = clause | aside(Aside)
+type Body = List<BodyLine> where it.size <= 3
+
+// Only its first line gets the `hashes`.
+data Written { hashes: Hashes?, keyword: Keyword, casing: Casing, tail: Tail, body: Body }
+type FewWritten = List<Written> where it.size <= 4
+
+fn Written.lines(self) -> List<Text> {
+  name = @keyword.name
+  keyword = match @casing {
+    :lower => name.lower_ascii()
+    :upper => name.upper_ascii()
+    :title => name[..1].upper_ascii() + name[1..]
+  }
+
+  var lines: List<Text> = ["{@hashes?.text else ""}{keyword}{@tail.text}"]
+  for line in @body {
+    lines.push(if line is :aside(aside) { aside.text } else { "  via x # note" })
+  }
+
+  lines
+}
+
+test "commenting out a statement's first line changes no other statement" (all: FewWritten) {
+  var lines: List<Text> = ["first"], kept: List<Text> = ["first"], orphans = List<Int>()
+  for written in all {
+    if written.hashes is none {
+      kept.append(shown(written.lines().join("\n")))
+    } else if written.body.find(:clause) is some(at) {
+      orphans.push(lines.size + at + 2)
+    }
+
+    lines.append(written.lines())
+  }
+
+  if orphans.first() is some(line) {
+    expect shown(lines.join("\n"))
+      == ["in:{line}: this line is indented, but its statement is commented out"]
+  } else {
+    expect shown(lines.join("\n")) == kept
+  }
+}
+
+test "a file's first statement may be the one that's commented out" {
+  expect shown("# zone A: +01:00\n  b")
+    == ["in:2: this line is indented, but its statement is commented out"]
+}
+
+test "no other comment ends a statement" {
+  expect shown("a\n{each(Aside.all).text}\n  b # program\n  c") == ["a|b|c"]
+}
