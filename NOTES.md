@@ -95,10 +95,13 @@ Where there are transmitters, rules 1, 2, 4 and 7 hold for each program on each 
   on the same line, even in a comment.
 - After a comment's `#`, a line break of any kind counts as the line's end, but a no-break space
   doesn't count as a space.
+- A comment's first word ends where a statement's would, so `#season:` is a statement that's
+  commented out, and `# programs`, `# zone-wide` and `# "zone"` aren't. Tabs may come before it.
 - Byte-order marks at the start of any line are ignored, so files can be joined by `cat`. One inside
   a comment is an error, since `cat` may have put a file's first line there.
 - A zone is held to the season if any program names it, even one that's never due. Each zone that
   falls short gets one error, at its first line, and these follow the order of the zones.
 - Errors come in stages: words, then the season, zones, dates and transmitters, then phrases, then
   the programs that they give way to, then circles, then zones that aren't known all season, then
-  times in doubt, and then clashes. A stage's errors hide those of the later ones.
+  times in doubt, and then clashes. A stage's errors hide those of the later ones. The stage of
+  words, which includes comments, gives just the first error in each file.

@@ -55,6 +55,11 @@ goes in double quotes.
 line's end straight after it, so `via Nauen #2` is an error. But `Nauen # 2` still starts a comment,
 and the name is then `Nauen`. A byte-order mark inside a comment is an error.
 
+A comment at the left margin ends the statement above if its first word, after any `#`s and spaces,
+is `season`, `zone`, `dates`, `transmitter` or `program`. An indented line after it is an error,
+unless that's a comment too. So to comment out a statement, put a `#` on each of its lines. Other
+comments may stand within a statement.
+
 | Statement | |
 |-|-|
 | `season: DATE to DATE` | The dates to compile. There's exactly one. |

@@ -16,9 +16,10 @@ data Word { text: Text, line: Int, is_quoted: Bool = false }
 pub type Statement { file: Text, words: List<Word>, next: Size = 0 }
   where not words.is_empty() and next <= words.size
 
-// A statement starts at the left margin, and takes in the indented lines that follow it.
+// A statement starts at the left margin, and takes in the indented lines that follow it, up to
+// the next statement. That one ends it even if it's commented out.
 pub fn split(file: Str, text: Str) -> List<Statement> {
-  var statements = List<Statement>()
+  var statements = List<Statement>(), is_commented_out = false
   for index, written in text.lines() {
     line = without_byte_order_marks(written)
     place = Place { file, line: index + 1 }
@@ -27,10 +28,14 @@ pub fn split(file: Str, text: Str) -> List<Statement> {
     }
 
     words = words_of(line, place)
+    if comments_out_a_statement(line) { is_commented_out = true }
     if words.is_empty() { continue }
 
     if not is_indented(line) {
       statements.push(Statement { file, words })
+      is_commented_out = false
+    } else if is_commented_out {
+      fail Report { place, message: "this line is indented, but its statement is commented out" }
     } else if statements.is_empty() {
       fail Report {
         place,
@@ -62,6 +67,14 @@ fn is_line_break(char: Char) -> Bool {
 }
 
 fn is_indented(line: Str) -> Bool { scan.new(line).peek() is some(first) and first.is_space() }
+
+fn comments_out_a_statement(line: Str) -> Bool {
+  var scanner = scan.new(line)
+  if not scanner.eat("#") { return false }
+  _ = scanner.eat_chars_while(char => char == '#' or char.is_space())
+  eat_bare_word(edit scanner).lower_ascii() is "season" | "zone" | "dates" | "transmitter"
+    | "program"
+}
 
 fn words_of(line: Str, place: Place) -> List<Word> {
   var scanner = scan.new(line), words = List<Word>()
