@@ -759,3 +759,24 @@ test "other comments may stand within a statement" with scenarios {
     }
   })
 }
+
+test "--transmitter can be given only once" with scenarios {
+  season = """
+    season: 2027-03-28 to 2027-10-30
+    transmitter Nauen
+    transmitter Issoudun
+    program News: daily at 19:00 for 30 minutes in Berlin, via Nauen
+    program Music: daily at 18:00 for an hour in Berlin, via Issoudun
+    """
+  first = "--transmitter{each(" ", "=")}Nauen"
+  second = "--transmitter{each(" ", "=")}{each("Issoudun", "Nauen")}"
+  refusal = CommandResult {
+    exit_code: 2,
+    stderr: "airtime: --transmitter can be given only once (see --help)\n",
+  }
+
+  with_tool(() => {
+    expect run_season(season, "{first} {second}") == refusal
+    expect run_command("{first} clocks season {second} {second}") == refusal
+  })
+}
