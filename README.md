@@ -121,7 +121,7 @@ The table then has one more column, and lists the transmitters in the order that
     2027-03-28  2027-10-30  MTWTFSS  16:00  20:00  Issoudun     Music
 
 `--transmitter Nauen` prints only Nauen's rows, without that column. The whole source is still
-checked, with the same errors and warnings.
+checked, with the same errors and warnings. The option can be given only once.
 
 A transmitter has a clash in any minute when one program is on, and a different one is also on or
 has been off for less than the changeover. That's an error, which any other error hides. A program

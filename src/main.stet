@@ -88,7 +88,11 @@ fn main() -> u8 {
 
   claim print_table.calls.size <= 1
 
-  options = cli.read<Options>("airtime") catch e { return cli.report(e) }
+  options = cli.read<Options>("airtime", reject_repeats: true) catch e {
+    if e.reason is not :repeated { return cli.report(e) }
+    return cli.report(cli.invalid("airtime", "{e.name} can be given only once"))
+  }
+
   files = options.files.map(read_source) catch e { return io.report(2, "airtime: {e}") }
   schedule = compiler.compile(files) catch errors {
     for report in errors.reports { io.print_error(report.text()) }
