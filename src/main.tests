@@ -780,3 +780,22 @@ test "--transmitter can be given only once" with scenarios {
     expect run_command("{first} clocks season {second} {second}") == refusal
   })
 }
+
+test "a pasted name may have direction marks" with scenarios {
+  (tehran, news) = ("\u{637}\u{647}\u{631}\u{627}\u{646}", "\u{623}\u{62e}\u{628}\u{627}\u{631}")
+  season = """
+    season: 2027-03-28 to 2027-10-30
+    zone "{tehran}\u{200f}": +03:30
+    program \u{200e}"\u{61c}{news}\u{200f}"\u{200e}: daily at 19:00 for 30 minutes in {tehran}
+    """
+  with_tool(() => {
+    expect run_season(season) == CommandResult {
+      stdout: heading + "2027-03-28  2027-10-30  MTWTFSS  15:30  16:00  {news}\n",
+    }
+
+    expect run_season(season.replace("\u{61c}", "\u{202e}")) == CommandResult {
+      exit_code: 1,
+      stderr: "season:3: this line has a control character, U+202E\n",
+    }
+  })
+}
