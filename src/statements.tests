@@ -226,3 +226,56 @@ test "a file's first statement may be the one that's commented out" {
 test "no other comment ends a statement" {
   expect shown("a\n{each(Aside.all).text}\n  b # program\n  c") == ["a|b|c"]
 }
+
+table Mark      | text: Str {
+  left_to_right | "\u{200e}"
+  right_to_left | "\u{200f}"
+  arabic_letter | "\u{61c}"
+}
+
+// Between them, these have every way that a line is read or refused.
+const samples: List<Text> = [
+  "\u{feff}zone \"A b\":+01:00,x #\r\n\t19:30 ## c\r\n\r\n  #d\n#program e\nf\r",
+  "a\n# zone b\n  c",
+  "a #2",
+  "a # \u{feff}",
+  "a \"b",
+  "a\rb",
+  " a",
+  "a\u{202e}b",
+]
+
+fn expect_same_reading(marked: Str, plain: Str) {
+  expect shown(marked) == shown(plain)
+  expect (split("in", marked) catch _ { [] }) == (split("in", plain) catch _ { [] })
+}
+
+test "a direction mark changes nothing, wherever it stands" {
+  (sample, mark) = (samples[each(0..samples.size)], each(Mark.all).text)
+  chars = sample.char_list()
+  for at in 0..=chars.size {
+    expect_same_reading(Text.from_chars(chars[..at]) + mark + Text.from_chars(chars[at..]), sample)
+  }
+}
+
+test "nor do many of them" (marks: List<Mark>) {
+  run = marks.map(mark => "{mark.text}").join("")
+  for sample in samples {
+    expect_same_reading(run + sample.char_list().map(char => "{char}{run}").join(""), sample)
+  }
+}
+
+test "any other control character is refused, by the code of the first on its line" {
+  (control, code) = each(
+    ("\u{0}", "U+0000"),
+    ("\u{1b}", "U+001B"),
+    ("\u{7f}", "U+007F"),
+    ("\u{9b}", "U+009B"),
+    ("\u{202a}", "U+202A"),
+    ("\u{202e}", "U+202E"),
+    ("\u{2066}", "U+2066"),
+    ("\u{2069}", "U+2069"),
+  )
+  word = each("b{control}\u{7}", "\"\u{200f}{control}\t\"")
+  expect shown("a\n\t{word} \u{8}") == ["in:2: this line has a control character, {code}"]
+}
