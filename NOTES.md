@@ -29,7 +29,8 @@ Where there are transmitters, rules 1, 2, 4 and 7 hold for each program on each 
 11. No season gives a transmitter two programs in one minute, or less than its changeover between
     two. A lead-in counts as part of its program.
 12. A source with no transmitters or lead-ins gives the same rows, warnings and exit code as before
-    there were any, unless a rule about comments refuses it. Errors may be reworded.
+    there were any, unless a rule about comments refuses it, or it was refused for a direction mark.
+    Errors may be reworded.
 13. A lead-in makes no program stop earlier or later, and changes no other program's rows.
 14. A source that compiled before there were lead-ins gives the same rows and warnings, apart from
     the warnings about the previous and the next season, unless a rule about comments refuses it.
@@ -70,7 +71,8 @@ Where there are transmitters, rules 1, 2, 4 and 7 hold for each program on each 
 - No two programs may have the same name, and nor may two zones, transmitters or lists of dates.
 - Names are the same if they differ only in spacing, in invisible characters or in how an accent was
   typed, so a phrase or `--transmitter` finds a name by any of those spellings. Rows and messages
-  about the schedule spell it as it was declared.
+  about the schedule spell it as it was declared, without any direction marks. Invisible control
+  characters, such as U+202E, are an exception: a source can't have one in a name.
 - Names in different scripts differ, even where they look alike, as a Latin and a Cyrillic A do.
 - A name has to have a visible character. A blank Braille cell counts as one.
 - After `except on` or `only on`, a date is a date even if a list has it as its name. In quotes, it's

@@ -60,6 +60,10 @@ is `season`, `zone`, `dates`, `transmitter` or `program`. An indented line after
 unless that's a comment too. So to comment out a statement, put a `#` on each of its lines. Other
 comments may stand within a statement.
 
+A source is read as if it had none of the direction marks U+200E, U+200F and U+061C, which often come
+with pasted Arabic, Persian and Hebrew. Outside comments, any other control character is an error that
+gives its code, unless it's a tab or the like between words.
+
 | Statement | |
 |-|-|
 | `season: DATE to DATE` | The dates to compile. There's exactly one. |
@@ -259,7 +263,9 @@ The command:
 
 - Reading the files, cutting them into statements, and turning words into times, lengths, weekdays,
   dates, zones, transmitters, lead-ins and treatments. That includes refusing `if skipped use both
-  clocks` or a lead-in's length, and ignoring or refusing byte-order marks.
+  clocks` or a lead-in's length, ignoring or refusing byte-order marks, ignoring direction marks, and
+  the errors about comments and control characters.
+- That `--transmitter` is refused if it's given twice.
 - Working out a zone's known dates, and that a season within them passes the check.
 - Finding the names after `via` and `gives way to`, and refusing bad lists and circles.
 - That names which look the same count as one.

@@ -20,7 +20,8 @@ pub type Statement { file: Text, words: List<Word>, next: Size = 0 }
 // the next statement. That one ends it even if it's commented out.
 pub fn split(file: Str, text: Str) -> List<Statement> {
   var statements = List<Statement>(), is_commented_out = false
-  for index, written in text.lines() {
+  unmarked = without_direction_marks(text)
+  for index, written in unmarked.lines() {
     line = without_byte_order_marks(written)
     place = Place { file, line: index + 1 }
     if hides_a_line(line) {
@@ -47,6 +48,11 @@ pub fn split(file: Str, text: Str) -> List<Statement> {
   }
 
   statements
+}
+
+// These come unseen with pasted Arabic, Persian and Hebrew.
+fn without_direction_marks(text: Str) -> Text {
+  text.replace("\u{200e}", "").replace("\u{200f}", "").replace("\u{61c}", "")
 }
 
 // Files that were joined have their marks in mid-file, and two in a row after an empty file.
@@ -92,8 +98,9 @@ fn words_of(line: Str, place: Place) -> List<Word> {
       fail Report { place, message: "a quote isn't closed" }
     }
 
-    if text.char_list().any(char => char.is_unsafe_to_print()) {
-      fail Report { place, message: "this line has a control character" }
+    if text.chars.first_where(char => char.is_unsafe_to_print()) is some(control) {
+      code = Int(control).hex(4).upper_ascii()
+      fail Report { place, message: "this line has a control character, U+{code}" }
     }
 
     words.push(Word { text, line: place.line, is_quoted })

@@ -21,7 +21,7 @@ test "an unusual line break does no harm if nothing follows it on its line" {
 
 test "lines that can't be cut into words" {
   expect shown("a\nb \"c") == ["in:2: a quote isn't closed"]
-  expect shown("a\u{1b}[2J") == ["in:1: this line has a control character"]
+  expect shown("a\u{1b}[2J") == ["in:1: this line has a control character, U+001B"]
   expect shown(" a")
     == ["in:1: this line is indented, but there's no line above for it to continue"]
 }
@@ -132,6 +132,7 @@ test "any other '#' that follows text is an error at its line" (next: Char) {
     return
   }
 
+  if Mark.all.any(mark => mark.text == "{next}") { return }
   for lead in ["b", "b ", "  b\t", "b,", "b:", "\"b\"", "\"#b\" ", "  \"\""] {
     for after in ["{next}", "{next} # note", "2{next}", "\u{a0}{next}"] {
       expect shown("a\n{lead}#{after}\nd") == ["in:2: {doubtful_comment}"]
