@@ -246,6 +246,10 @@ Errors and warnings:
   no treatment, a treatment that leaves a broadcast no time, a broadcast or lead-in outside the years
   0000 to 9999, or a clash.
 - Every program has a row, or the warning that it has none.
+- A transmitter that's on the air before the season gets the warning about the previous one. One
+  that's on the air after it, or still in its changeover, gets the warning about the next.
+- If two seasons in a row give a transmitter the same changeover, and neither warns about the other,
+  their rows together never clash on it.
 - Each amount by which a day's `from … to` broadcast is shorter or longer than written is worked out
   correctly. Turning those amounts into warnings is only tested.
 
@@ -279,6 +283,7 @@ The command:
 - Which errors and other warnings are listed, with their lines, dates, words and order, and that a
   program with rows isn't said to have none. That includes the program and the minutes that a clash
   names, and the warning for a transmitter where nothing is left.
+- That a warning about another season has the right line and time, and is never given without cause.
 - That naming a zone or a list of dates many times doesn't multiply its memory.
 
 The tests draw sources of up to three programs in two zones, and compare the printed rows, the

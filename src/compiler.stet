@@ -89,6 +89,12 @@ spec fn Source.is_safe_in(self, timetables: [Timetable]) -> Bool {
   }
 }
 
+spec fn Source.has_overruns_covered(self, timetables: [Timetable], warnings: [Report]) -> Bool {
+  timetables.size == @transmitters.size and every at, timetable in timetables {
+    joins.cover_overruns(warnings, @transmitters[at], timetable.rows, @season)
+  }
+}
+
 spec fn Source.has_clash(self) -> Bool {
   any requests: List<Request> {
     @makes(requests) and transmitters.has_clash(@transmitters, requests)
@@ -156,6 +162,13 @@ pub fn compile(files: [SourceFile]) -> Schedule {
     }
   }
 
+  // No transmitter reaches into another season without a word.
+  claim if succeeds
+      and read_source(files) returns source
+      and result.listing is :by_transmitter(timetables) {
+    source.has_overruns_covered(timetables, result.warnings)
+  }
+
   source = read_source(files)
   refuse_stale_zones(source)
   listing: Listing = if source.transmitters.is_empty() {
@@ -166,6 +179,32 @@ pub fn compile(files: [SourceFile]) -> Schedule {
 
   warnings = warnings_for(source, listing) + join_warnings(source, listing)
   Schedule { listing, warnings }
+}
+
+// If two seasons in a row give a transmitter the same changeover, and neither warns about the
+// other, their rows together never clash on it. Each source has it at an index of its own.
+pub proof fn seasons_join_safely(
+  earlier: [SourceFile],
+  later: [SourceFile],
+  one: Size,
+  other: Size,
+) {
+  require not earlier.is_empty(), not later.is_empty()
+
+  claim if read_source(earlier) returns before
+      and read_source(later) returns after
+      and after.season.first == before.season.last + 1
+      and before.transmitters.get(one) is some(ending)
+      and after.transmitters.get(other) is some(starting)
+      and ending.changeover == starting.changeover
+      and compile(earlier) returns first
+      and compile(later) returns second
+      and not joins.warns_of_next(first.warnings, ending)
+      and not joins.warns_of_previous(second.warnings, starting) {
+    first.listing is :by_transmitter(old_tables)
+      and second.listing is :by_transmitter(new_tables)
+      and transmitters.are_safe(old_tables[one].rows + new_tables[other].rows, ending.changeover)
+  }
 }
 
 spec fn are_read_from(found: [Program], written: [Statement]) -> Bool {
@@ -417,9 +456,23 @@ fn warnings_for(source: Source, listing: Listing) -> List<Report> {
 }
 
 fn join_warnings(source: Source, listing: Listing) -> List<Report> {
+  claim if listing is :by_transmitter(timetables) and timetables.size == source.transmitters.size {
+    source.has_overruns_covered(timetables, result)
+  }
+
   :by_transmitter(timetables) = listing else return []
   var warnings = List<Report>()
   for at, timetable in timetables {
+    invariant every done in 0..at {
+      done < source.transmitters.size
+        and joins.cover_overruns(
+          warnings,
+          source.transmitters[done],
+          timetables[done].rows,
+          source.season,
+        )
+    }
+
     warnings.append(joins.warnings_for(source.transmitters[at], timetable.rows, source.season))
   }
 

@@ -4,8 +4,36 @@ import ./rows { Row }
 import ./statements { Report }
 import ./transmitters { Transmitter }
 
+pub spec fn warns_of_previous(warnings: [Report], transmitter: Transmitter) -> Bool {
+  any row: Row { warnings.has(starts_early(transmitter, row)) }
+}
+
+pub spec fn warns_of_next(warnings: [Report], transmitter: Transmitter) -> Bool {
+  any row: Row { warnings.has(stops_late(transmitter, row)) }
+}
+
+// Unless there's a warning, the transmitter isn't on before the season, and is free when it ends.
+pub spec fn cover_overruns(
+  warnings: [Report],
+  transmitter: Transmitter,
+  rows: [Row],
+  season: DateRange,
+) -> Bool {
+  every row in rows {
+    every minute: Int {
+      if row.has(minute) {
+        (minute >= season.first * minutes_per_day or warns_of_previous(warnings, transmitter))
+          and (minute + transmitter.changeover < (season.last + 1) * minutes_per_day
+            or warns_of_next(warnings, transmitter))
+      }
+    }
+  }
+}
+
 // The changeover between two seasons is only counted at the end of the earlier one.
 pub fn warnings_for(transmitter: Transmitter, rows: [Row], season: DateRange) -> List<Report> {
+  claim cover_overruns(result, transmitter, rows, season)
+
   var warnings = List<Report>()
   if rows.min_by(start_of) is some(row) and start_of(row) < midnight(season.first) {
     warnings.push(starts_early(transmitter, row))
