@@ -20,8 +20,9 @@ first       last        days     start  stop   transmitter  program
 0000-01-01  9999-12-31  MTWTFSS  13:05  24:00  A            Relay
 0000-01-01  9999-12-31  MTWTFSS  12:00  13:00  A            News
 END
-"$PROGRAM" long > out
+"$PROGRAM" long > out 2> messages
 diff expected out
+expect_lines 1 "'A' is on the air until 9999-12-31 24:00 UTC" messages
 
 # The longest lead-in, every day, with just the changeover before it.
 cat > early <<'END'
@@ -83,3 +84,15 @@ awk 'BEGIN {
 }' > filler
 "$PROGRAM" month chain filler > out
 expect_lines 100000 Filler out
+
+# Every transmitter reaches into both of the other seasons, and has a direction mark and a comment.
+awk 'BEGIN {
+  for (n = 0; n < 50000; n++) {
+    printf "transmitter t%d\342\200\217 # one of many\n", n
+    printf "# program old%d: daily at noon for an hour in Here\n", n
+    printf "program p%d: daily at 00:00 for 25 hours in Here, via t%d, with a minute of lead-in\n", n, n
+  }
+}' > overrun
+"$PROGRAM" month overrun > out 2> messages
+expect_lines 50000 "'t[0-9]*' is on the air from 2026-12-31 23:59 UTC" messages
+expect_lines 50000 "'t[0-9]*' is on the air until 2027-02-01 01:00 UTC" messages
