@@ -1,12 +1,7 @@
 # Notes
 
 ## Open questions
-- **What should happen when a transmitter has no room for a lead-in?** For now it's a clash, and
-  there are no rows. Sending it would break rule 11, moving the other program would break rule 13,
-  and a shorter one isn't what the phrase asks for. `gives way to` doesn't help: there's a clash
-  wherever a program stops early to make room for one with a lead-in, and wherever one with a lead-in
-  starts late or comes back after giving way. The lead-in could be cut short there, or the program
-  that gives way could stop earlier. Either can be allowed later without changing any rows.
+None.
 
 ## Rules that must always hold
 Where there are transmitters, rules 1, 2, 4 and 7 hold for each program on each of its transmitters.
@@ -62,6 +57,8 @@ Where there are transmitters, rules 1, 2, 4 and 7 hold for each program on each 
 - A row that runs to midnight stops at 24:00.
 - Broadcasts of one program that touch or overlap become one stretch on the air. So do two whose gap
   is filled by a lead-in.
+- A lead-in with no room on its transmitter is a clash, even where one of the two programs gives way.
+  It's never cut short.
 - A lead-in that would begin before the year 0000 is an error, as a broadcast there is. That's judged
   before giving way.
 - An error in a lead-in's length is at the program's first line, even if the clause is on a later one.

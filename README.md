@@ -66,7 +66,7 @@ gives its code, unless it's a tab or the like between words.
 
 | Statement | |
 |-|-|
-| `season: DATE to DATE` | The dates to compile. There's exactly one. |
+| `season: DATE to DATE` | The dates to compile. There's exactly one, and it may be a single date, as `season: DATE`. |
 | `zone NAME: OFFSET` | Then each change in order, as `OFFSET from DATE HH:MM UTC`. It may end with `known from DATE to DATE`. |
 | `dates NAME: DATE, DATE to DATE, …` | A list for programs to name. |
 | `transmitter NAME` | It may go on with `: LENGTH between programs`, its changeover, which is otherwise zero. |
@@ -232,8 +232,8 @@ The rows, read as a transmitter would read them, by universal dates and weekdays
   each stretch that's left.
 - A lead-in never moves the time that a program goes off the air. If it fills the gap since the
   program was last on, the program stays on through that gap.
-- No transmitter has two programs in one minute, or less than its changeover between two. That
-  includes lead-ins.
+- Within a season, no transmitter has two programs in one minute, or less than its changeover between
+  two. That includes lead-ins.
 - A program's rows with the same hours don't overlap in their dates, and are as few as such rows can
   be. With transmitters, that's so on each one.
 
@@ -279,7 +279,8 @@ The command:
 - That a lead-in leaves the other programs' rows written just as they were. Their minutes are proved
   to stay the same.
 - That a source with no transmitters, or no lead-ins, gets the same rows and warnings as before there
-  were any. That includes one that has `via` or `with` as a name.
+  were any, apart from the rules about comments, direction marks and other seasons. That includes one
+  that has `via` or `with` as a name.
 - Which errors and other warnings are listed, with their lines, dates, words and order, and that a
   program with rows isn't said to have none. That includes the program and the minutes that a clash
   names, and the warning for a transmitter where nothing is left.
