@@ -799,3 +799,120 @@ test "a pasted name may have direction marks" with scenarios {
     }
   })
 }
+
+test "a treatment of repeated times doesn't cover a skipped one, on a transmitter" with scenarios {
+  season = """
+    season: 2027-03-28 to 2027-10-30
+    transmitter Nauen
+    program News: daily at 19:00 for 30 minutes in Berlin, via Nauen
+    program Early: daily at 02:30 for an hour in Berlin, via Nauen, if repeated cancel
+    """
+  with_tool(() => {
+    expect run_season(season) == CommandResult {
+      exit_code: 1,
+      stderr: "season:4: 'Early' of 2027-03-28 starts at a local time that's skipped by a clock "
+        + "change; add 'if skipped' with 'use the old clock', 'use the new clock' or 'cancel'\n",
+    }
+  })
+}
+
+test "a phrase may use one clock in spring and the other in autumn" with scenarios {
+  season = """
+    season: 2027-01-01 to 2027-12-31
+    dates changes: 2027-03-28, 2027-10-31
+    program Owl: Sundays at 02:30 for 15 minutes in Berlin, only on changes,
+      if skipped use the new clock, if repeated use the old clock
+    program Lark: Sundays at 02:30 for 15 minutes in Berlin, only on changes,
+      if skipped use the old clock, if repeated use the new clock
+    program Night: Sundays from 01:00 to 04:00 in Berlin, only on 2027-10-31
+    """
+  with_tool(() => {
+    expect run_season(season) == CommandResult {
+      stdout: heading
+        + "2027-03-28  2027-03-28  ......S  00:30  00:45  Owl\n"
+        + "2027-10-31  2027-10-31  ......S  00:30  00:45  Owl\n"
+        + "2027-03-28  2027-03-28  ......S  01:30  01:45  Lark\n"
+        + "2027-10-31  2027-10-31  ......S  01:30  01:45  Lark\n"
+        + "2027-10-30  2027-10-30  .....S.  23:00  24:00  Night\n"
+        + "2027-10-31  2027-10-31  ......S  00:00  03:00  Night\n",
+      stderr: "warning: season:7: 'Night' of 2027-10-31 is 60 minutes longer, "
+        + "because the clocks change during it\n",
+    }
+  })
+}
+
+test "a lead-in that fills the gap between two broadcasts keeps the program on" with scenarios {
+  season = """
+    season: 2027-07-05 to 2027-07-07
+    program Relay: daily from 00:00 to 23:58 in Kathmandu, with 3 minutes of lead-in
+    program News: daily at 19:00 for 30 minutes in Berlin
+    """
+  with_tool(() => {
+    expect run_season(season) == CommandResult {
+      stdout: heading
+        + "2027-07-04  2027-07-04  ......S  18:12  24:00  Relay\n"
+        + "2027-07-05  2027-07-06  MT.....  00:00  24:00  Relay\n"
+        + "2027-07-07  2027-07-07  ..W....  00:00  18:13  Relay\n"
+        + "2027-07-05  2027-07-07  MTW....  17:00  17:30  News\n",
+    }
+  })
+}
+
+test "a program that's split by giving way makes no room for the other's lead-in" with scenarios {
+  season = beside_news("with 3 minutes of lead-in", "18:00 to 22:00 in Berlin, gives way to News")
+  with_tool(() => { expect run_season(season) == lead_in_clash("16:57") })
+}
+
+test "'via' and 'with' may be names in a source that has transmitters" with scenarios {
+  season = """
+    season: 2027-07-05 to 2027-07-11
+    dates via: 2027-07-06
+    dates with: 2027-07-07
+    transmitter Nauen
+    transmitter with
+    program News: daily at 19:00 for 30 minutes in Berlin,
+      except on 2027-07-05, via, with via Nauen, with with 3 minutes of lead-in
+    """
+  with_tool(() => {
+    expect run_season(season) == CommandResult {
+      stdout: """
+        first       last        days     start  stop   transmitter  program
+        2027-07-08  2027-07-11  ...TFSS  16:57  17:30  Nauen        News
+        2027-07-08  2027-07-11  ...TFSS  16:57  17:30  with         News
+
+        """,
+    }
+  })
+}
+
+test "'via' may be a name just before a clause, in a source with no transmitters" with scenarios {
+  season = """
+    season: 2027-07-01 to 2027-07-31
+    dates via: 2027-07-10
+    program Late: Fri to Mon from eleven in the evening to midnight in Berlin,
+      except on 2027-07-09, via only on 2027-07-05 to 2027-07-19
+    """
+  with_tool(() => {
+    expect run_season(season) == CommandResult {
+      stdout: heading
+        + "2027-07-05  2027-07-12  M.....S  21:00  22:00  Late\n"
+        + "2027-07-16  2027-07-19  M...FSS  21:00  22:00  Late\n",
+    }
+  })
+}
+
+test "--transmitter and 'via' find a name by how it looks, but not in another case" with scenarios {
+  season = """
+    season: 2027-03-28 to 2027-10-30
+    transmitter Nauen
+    transmitter "S\u{e3}o Tom\u{e9}"
+    program News: weekends at noon for 2 hours 15 minutes in Berlin, via "Sa\u{303}o  Tom\u{e9}"
+    program Music: daily at 21:00 for an hour in Berlin, via Nauen
+    """
+  with_tool(() => {
+    expect run_season(season, "--transmitter 'Sa\u{303}o Tome\u{301}'")
+      == CommandResult { stdout: heading + "2027-03-28  2027-10-30  .....SS  10:00  12:15  News\n" }
+    expect run_season(season, "--transmitter nauen")
+      == CommandResult { exit_code: 2, stderr: "airtime: there's no transmitter named 'nauen'\n" }
+  })
+}
