@@ -49,13 +49,13 @@ spec fn are_rows_of(rows: [Row], all: [Program], season: DateRange) -> Bool {
     }
   })
     and every row in rows {
-      any program in all { row.phrase == program.phrase.name }
+      any program in all { row.program == program.phrase.name }
     }
 }
 
 spec fn has_fewest_each(rows: [Row], all: [Program]) -> Bool {
   every program in all {
-    are_fewest(rows.filter(row => row.phrase == program.phrase.name))
+    are_fewest(rows.filter(row => row.program == program.phrase.name))
   }
 }
 

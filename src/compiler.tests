@@ -19,7 +19,7 @@ fn errors_of(text: Str, others: [SourceFile] = [clocks]) -> List<Text> {
 test "rows follow the order of the programs, which may use what a later file defines" {
   text = "program b: daily at 20:00 for an hour in Berlin\nprogram a: daily at 20:00 for an hour in Berlin"
   rows = plain_rows(compile([SourceFile { name: "in", text }, clocks]))
-  expect rows.map(row => row.phrase) == ["b", "b", "b", "a", "a", "a"]
+  expect rows.map(row => row.program) == ["b", "b", "b", "a", "a", "a"]
 }
 
 test "every time in doubt is reported, with what to add" {

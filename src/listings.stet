@@ -29,9 +29,9 @@ pub fn Listing.only(self, transmitter: Str) -> Listing? {
 
 pub spec fn Listing.has_row(self, name: Str) -> Bool {
   match self {
-    :plain(rows) => any row in rows { row.phrase == name }
+    :plain(rows) => any row in rows { row.program == name }
     :by_transmitter(timetables) => any timetable in timetables {
-      any row in timetable.rows { row.phrase == name }
+      any row in timetable.rows { row.program == name }
     }
   }
 }
@@ -46,7 +46,7 @@ pub fn Listing.programs(self) -> Set<Text> {
       for at, timetable in timetables {
         invariant every name: Text {
           names.has(name) == any done in timetables[..at] {
-            any row in done.rows { row.phrase == name }
+            any row in done.rows { row.program == name }
           }
         }
 
@@ -65,10 +65,10 @@ pub fn Listing.programs_by_transmitter(self) -> List<Set<Text>> {
 
 fn programs_in(rows: [Row]) -> Set<Text> {
   claim every name: Text {
-    result.has(name) == any row in rows { row.phrase == name }
+    result.has(name) == any row in rows { row.program == name }
   }
 
   var names = Set<Text>()
-  for row in rows { names.add(row.phrase) }
+  for row in rows { names.add(row.program) }
   names
 }

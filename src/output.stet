@@ -13,7 +13,7 @@ fn cells(row: Row) -> List<Text> {
     row.weekdays.letters(),
     time_text(row.hours.start),
     time_text(row.hours.stop),
-    row.phrase,
+    row.program,
   ]
 }
 

@@ -122,7 +122,7 @@ pub fn Phrase.lower(self, season: DateRange) -> List<Row> {
   }
 
   claim if succeeds {
-    every row in result { row.phrase == @name }
+    every row in result { row.program == @name }
   }
 
   claim if succeeds { rows.are_fewest(result) }

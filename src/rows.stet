@@ -4,8 +4,8 @@ part proofs/rows
 import ./calendar { Day, Weekdays, minutes_per_day, weekday }
 import ./pieces { Hours, Piece, are_in_order }
 
-// Everything here is in universal time, and both `first` and `last` are included.
-pub data Row { phrase: Text, first: Day, last: Day, weekdays: Weekdays, hours: Hours }
+// `program` is a name. The rest is in universal time, and both `first` and `last` are included.
+pub data Row { program: Text, first: Day, last: Day, weekdays: Weekdays, hours: Hours }
   where first <= last
 
 pub spec fn Row.runs_on(self, day: Int) -> Bool {
@@ -20,7 +20,7 @@ pub spec fn Row.has(self, minute: Int) -> Bool {
 
 // How many of the rows put the program with this name on the air in this minute.
 pub spec fn rows_airing(rows: [Row], name: Str, minute: Int) -> Int {
-  rows.count(row => row.phrase == name and row.has(minute))
+  rows.count(row => row.program == name and row.has(minute))
 }
 
 spec fn is_aired(rows: [Row], hours: Hours, day: Int) -> Bool {
@@ -54,7 +54,7 @@ pub spec fn are_fewest(rows: [Row]) -> Bool {
 
 // Each row is grown for as long as it can be. That gives the fewest rows, because whatever is left
 // of a row after cutting days off its front is still a row.
-pub fn fold(phrase: Str, pieces: [Piece]) -> List<Row> {
+pub fn fold(program: Str, pieces: [Piece]) -> List<Row> {
   proved require are_in_order(pieces)
 
   claim are_fewest(result)
@@ -62,7 +62,7 @@ pub fn fold(phrase: Str, pieces: [Piece]) -> List<Row> {
     result.count(row => row.has(minute)) == pieces.count(piece => piece.has(minute))
   }
 
-  claim every row in result { row.phrase == phrase }
+  claim every row in result { row.program == program }
 
   var rows = List<Row>(), latest = Map<Hours, Size>()
   for at, piece in pieces {
@@ -86,7 +86,7 @@ pub fn fold(phrase: Str, pieces: [Piece]) -> List<Row> {
       rows[index].grow_by(piece)
     } else {
       latest[piece.hours] = rows.size
-      rows.push(Row.of(phrase, piece))
+      rows.push(Row.of(program, piece))
     }
   }
 
@@ -99,13 +99,13 @@ pub fn fold(phrase: Str, pieces: [Piece]) -> List<Row> {
   rows
 }
 
-fn Row.of(phrase: Str, piece: Piece) -> Row {
+fn Row.of(program: Str, piece: Piece) -> Row {
   claim result.is_tight()
   claim every minute: Int { result.has(minute) == piece.has(minute) }
 
   var weekdays = Weekdays {}
   weekdays.add(weekday(piece.day))
-  Row { phrase, first: piece.day, last: piece.day, weekdays, hours: piece.hours }
+  Row { program, first: piece.day, last: piece.day, weekdays, hours: piece.hours }
 }
 
 // Whether the row can take in the piece's day without taking in any other.

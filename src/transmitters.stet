@@ -51,12 +51,12 @@ spec fn are_rows_for(rows: [Row], requests: [Request], left: Map<Int, MinuteSet>
 
 spec fn are_named_after(rows: [Row], requests: [Request]) -> Bool {
   every row in rows {
-    any request in requests { row.phrase == request.name }
+    any request in requests { row.program == request.name }
   }
 }
 
 pub spec fn has_fewest_each(rows: [Row], requests: [Request]) -> Bool {
-  every request in requests { are_fewest(rows.filter(row => row.phrase == request.name)) }
+  every request in requests { are_fewest(rows.filter(row => row.program == request.name)) }
 }
 
 // A transmitter that follows these rows is never given two programs in one minute, or less than its
@@ -66,7 +66,7 @@ pub spec fn are_safe(rows: [Row], changeover: Int) -> Bool {
     every other in rows {
       every now: Int {
         every then in now - changeover..=now {
-          if one.has(now) and other.has(then) { one.phrase == other.phrase }
+          if one.has(now) and other.has(then) { one.program == other.program }
         }
       }
     }

@@ -5,7 +5,7 @@ part of compiler
 proof fn one_more_program(rows: [Row], more: [Row], all: [Program], at: Int, season: DateRange) {
   require 0 <= at < all.size, have_own_names(all), are_rows_of(rows, all[..at], season)
   require has_fewest_each(rows, all[..at]), are_fewest(more)
-  require every row in more { row.phrase == all[at].phrase.name }
+  require every row in more { row.program == all[at].phrase.name }
   require every minute: Int {
     more.count(row => row.has(minute)) == if all[at].phrase.airs(season, minute) { 1 } else { 0 }
   }
@@ -14,10 +14,10 @@ proof fn one_more_program(rows: [Row], more: [Row], all: [Program], at: Int, sea
   claim has_fewest_each(rows + more, all[..at + 1])
 
   name = all[at].phrase.name
-  prove every row in rows { row.phrase != name }
+  prove every row in rows { row.program != name }
   prove every done in all[..at] {
-    (rows + more).filter(row => row.phrase == done.phrase.name)
-      == rows.filter(row => row.phrase == done.phrase.name)
+    (rows + more).filter(row => row.program == done.phrase.name)
+      == rows.filter(row => row.program == done.phrase.name)
   }
 
   prove every minute: Int {

@@ -71,7 +71,7 @@ spec fn are_rows_of(
   })
     and has_fewest_each(rows, requests)
     and every row in rows {
-      any program in 0..min(count, requests.size) { row.phrase == requests[program].name }
+      any program in 0..min(count, requests.size) { row.program == requests[program].name }
     }
 }
 
@@ -86,7 +86,7 @@ proof fn one_more_program(
   require 0 <= count <= program < requests.size, have_own_names(requests)
   require are_rows_of(rows, requests, aired, count), are_fewest(more)
   require every skipped in count..program { not aired.has(skipped) }
-  require every row in more { row.phrase == requests[program].name }
+  require every row in more { row.program == requests[program].name }
   require every minute: Int {
     more.count(row => row.has(minute)) == if is_on(aired, program, minute) { 1 } else { 0 }
   }
@@ -94,12 +94,12 @@ proof fn one_more_program(
   claim are_rows_of(rows + more, requests, aired, program + 1)
 
   name = requests[program].name
-  prove every row in rows { row.phrase != name }
-  prove (rows + more).filter(row => row.phrase == name) == more
+  prove every row in rows { row.program != name }
+  prove (rows + more).filter(row => row.program == name) == more
   prove every other in requests {
     other.name == name
-      or (rows + more).filter(row => row.phrase == other.name)
-        == rows.filter(row => row.phrase == other.name)
+      or (rows + more).filter(row => row.program == other.name)
+        == rows.filter(row => row.program == other.name)
   }
 }
 
@@ -115,7 +115,7 @@ proof fn rows_are_safe(
   prove every row in rows {
     every program in 0..requests.size {
       every minute: Int {
-        if row.phrase == requests[program].name and row.has(minute) {
+        if row.program == requests[program].name and row.has(minute) {
           is_on(aired, program, minute)
         }
       }
