@@ -1,9 +1,10 @@
 // Compares the whole compiler, on sources with transmitters, with a slow model that asks of every
 // minute what's on. The model shares no code with it. Minutes count from Monday, March 1, 2027.
-import ./compiler { Schedule, SourceFile }
+import ./compiler { Schedule }
 import ./drawn { date_of }
 import ./model { PrintedRow, expect_short_list, read_row, transmitted_minutes, with_lead_in }
 import ./output
+import ./sources { SourceFile }
 
 const days = 3
 

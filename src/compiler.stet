@@ -1,43 +1,21 @@
 // From the text of the source files to the rows.
-part precedence, proofs/compiler
+part proofs/compiler
 
-import graph
 import ./calendar { DateRange, Day, date_text, day_of, minute_text }
 import ./clashes { Clash }
-import ./definitions { DefinedZone, Definitions }
+import ./definitions { DefinedZone }
 import ./joins
 import ./listings { Listing }
-import ./names { appearance }
-import ./phrases { Phrase, TroubledDays }
+import ./phrases { TroubledDays }
 import ./programs
+import ./reports { Errors, Report, fail_if_any }
 import ./rows { Row, are_fewest, rows_airing }
 import ./slots { Edge, Trouble }
+import ./sources { Program, Source, SourceFile, have_own_names }
 import ./spans { is_in }
-import ./statements { Place, Report, Statement }
 import ./transmitters { Request, Timetable, Transmitter }
 
-pub data SourceFile { name: Text, text: Text }
-
 pub data Schedule { listing: Listing, warnings: List<Report> }
-
-pub data Errors { reports: List<Report> }
-
-data Program { place: Place, phrase: Phrase }
-
-type Source {
-  season: DateRange,
-  zones: List<DefinedZone>,
-  transmitters: List<Transmitter>,
-  programs: List<Program>,
-  precedence: Precedence,
-}
-  claim have_own_names(@programs)
-
-spec fn have_own_names(all: [Program]) -> Bool {
-  every later in 0..all.size {
-    every earlier in 0..later { all[earlier].phrase.name != all[later].phrase.name }
-  }
-}
 
 // Each minute of each program, with its lead-in, is in exactly one row that has its name. No other
 // minute is in a row with that name, and no row has any other name.
@@ -60,85 +38,87 @@ spec fn has_fewest_each(rows: [Row], all: [Program]) -> Bool {
 }
 
 // Each request is for just what its program's phrase describes.
-spec fn Source.makes(self, requests: [Request]) -> Bool {
-  requests.size == @programs.size and every at, request in requests { @is_request_of(at, request) }
+spec fn makes(source: Source, requests: [Request]) -> Bool {
+  requests.size == source.programs.size
+    and every at, request in requests { is_request_of(source, at, request) }
 }
 
-spec fn Source.is_request_of(self, at: Int, request: Request) -> Bool {
-  some(program) = @programs.get(at) else return false
-  some(favored) = @precedence.gives_way_to.get(at) else return false
+spec fn is_request_of(source: Source, at: Int, request: Request) -> Bool {
+  some(program) = source.programs.get(at) else return false
+  some(favored) = source.precedence.gives_way_to.get(at) else return false
   request.name == program.phrase.name
     and request.lead_in == program.phrase.lead_in
     and request.via == program.phrase.via
     and (every other: Int { request.gives_way_to.has(other) == favored.has(other) })
     and every minute: Int {
-      is_in(request.minutes.spans, minute) == program.phrase.describes(@season, minute)
+      is_in(request.minutes.spans, minute) == program.phrase.describes(source.season, minute)
     }
 }
 
-spec fn Source.is_booked_in(self, timetables: [Timetable]) -> Bool {
-  timetables.size == @transmitters.size and any requests: List<Request> {
-    @makes(requests)
-      and every at, timetable in timetables { timetable.is_right(@transmitters, at, requests) }
+spec fn is_booked_in(source: Source, timetables: [Timetable]) -> Bool {
+  timetables.size == source.transmitters.size and any requests: List<Request> {
+    makes(source, requests) and every at, timetable in timetables {
+      timetable.is_right(source.transmitters, at, requests)
+    }
   }
 }
 
-spec fn Source.is_safe_in(self, timetables: [Timetable]) -> Bool {
-  timetables.size == @transmitters.size and every at, timetable in timetables {
-    transmitters.are_safe(timetable.rows, @transmitters[at].changeover)
+spec fn is_safe_in(source: Source, timetables: [Timetable]) -> Bool {
+  timetables.size == source.transmitters.size and every at, timetable in timetables {
+    transmitters.are_safe(timetable.rows, source.transmitters[at].changeover)
   }
 }
 
-spec fn Source.has_overruns_covered(self, timetables: [Timetable], warnings: [Report]) -> Bool {
-  timetables.size == @transmitters.size and every at, timetable in timetables {
-    joins.cover_overruns(warnings, @transmitters[at], timetable.rows, @season)
+spec fn has_overruns_covered(source: Source, timetables: [Timetable], warnings: [Report]) -> Bool {
+  timetables.size == source.transmitters.size and every at, timetable in timetables {
+    joins.cover_overruns(warnings, source.transmitters[at], timetable.rows, source.season)
   }
 }
 
-spec fn Source.has_clash(self) -> Bool {
+spec fn has_clash(source: Source) -> Bool {
   any requests: List<Request> {
-    @makes(requests) and transmitters.has_clash(@transmitters, requests)
+    makes(source, requests) and transmitters.has_clash(source.transmitters, requests)
   }
 }
 
-spec fn Source.has_trouble(self) -> Bool {
-  any program in @programs { program.phrase.has_trouble_in(@season) }
+spec fn has_trouble(source: Source) -> Bool {
+  any program in source.programs { program.phrase.has_trouble_in(source.season) }
 }
 
-spec fn Source.has_stale_zone(self) -> Bool {
-  any program in @programs { not program.phrase.slot.zone.is_known_for(@season) }
+spec fn has_stale_zone(source: Source) -> Bool {
+  any program in source.programs { not program.phrase.slot.zone.is_known_for(source.season) }
 }
 
-// The files count as one source, whose statements may come in any order. Each stage reports all of
-// its errors, and the next doesn't run after any, since it would only report their consequences.
+// Each stage reports all of its errors, and the next doesn't run after any, since it would only
+// report their consequences.
 pub fn compile(files: [SourceFile]) -> Schedule {
   require not files.is_empty()
 
   claim if succeeds {
-    read_source(files) returns source
+    sources.read(files) returns source
       and (result.listing is :plain(_)) == source.transmitters.is_empty()
   }
 
-  claim if succeeds and read_source(files) returns source and result.listing is :plain(rows) {
+  claim if succeeds and sources.read(files) returns source and result.listing is :plain(rows) {
     are_rows_of(rows, source.programs, source.season) and has_fewest_each(rows, source.programs)
   }
 
   claim if succeeds
-      and read_source(files) returns source
+      and sources.read(files) returns source
       and result.listing is :by_transmitter(timetables) {
-    source.is_booked_in(timetables) and source.is_safe_in(timetables)
+    is_booked_in(source, timetables) and is_safe_in(source, timetables)
   }
 
-  claim if read_source(files) returns source {
-    if source.has_stale_zone() or source.has_trouble() {
+  claim if sources.read(files) returns source {
+    if has_stale_zone(source) or has_trouble(source) {
       fails
     } else {
-      succeeds or source.has_clash()
+      succeeds or has_clash(source)
     }
   }
 
   // There are no rows for a season with a day on which a program's clocks aren't known.
-  claim if succeeds and read_source(files) returns source {
+  claim if succeeds and sources.read(files) returns source {
     every program in source.programs {
       every day in source.season.first..=source.season.last {
         program.phrase.slot.zone.known.first <= day <= program.phrase.slot.zone.known.last
@@ -147,7 +127,7 @@ pub fn compile(files: [SourceFile]) -> Schedule {
   }
 
   // One untreated time, on a day when its program is due, means no rows for any program.
-  claim if succeeds and read_source(files) returns source {
+  claim if succeeds and sources.read(files) returns source {
     every program in source.programs {
       every day in source.season.first..=source.season.last {
         not (program.phrase.asks_for(day) and program.phrase.slot.is_untreated_on(day))
@@ -156,20 +136,20 @@ pub fn compile(files: [SourceFile]) -> Schedule {
   }
 
   // No program is off the air all season without a word.
-  claim if succeeds and read_source(files) returns source {
+  claim if succeeds and sources.read(files) returns source {
     every program in source.programs {
-      result.listing.has_row(program.phrase.name) or result.warnings.has(program.no_broadcasts())
+      result.listing.has_row(program.phrase.name) or result.warnings.has(no_broadcasts(program))
     }
   }
 
   // No transmitter reaches into another season without a word.
   claim if succeeds
-      and read_source(files) returns source
+      and sources.read(files) returns source
       and result.listing is :by_transmitter(timetables) {
-    source.has_overruns_covered(timetables, result.warnings)
+    has_overruns_covered(source, timetables, result.warnings)
   }
 
-  source = read_source(files)
+  source = sources.read(files)
   refuse_stale_zones(source)
   listing: Listing = if source.transmitters.is_empty() {
     :plain(lower_programs(source.programs, source.season))
@@ -191,8 +171,8 @@ pub proof fn seasons_join_safely(
 ) {
   require not earlier.is_empty(), not later.is_empty()
 
-  claim if read_source(earlier) returns before
-      and read_source(later) returns after
+  claim if sources.read(earlier) returns before
+      and sources.read(later) returns after
       and after.season.first == before.season.last + 1
       and before.transmitters.get(one) is some(ending)
       and after.transmitters.get(other) is some(starting)
@@ -204,122 +184,6 @@ pub proof fn seasons_join_safely(
     first.listing is :by_transmitter(old_tables)
       and second.listing is :by_transmitter(new_tables)
       and transmitters.are_safe(old_tables[one].rows + new_tables[other].rows, ending.changeover)
-  }
-}
-
-spec fn are_read_from(found: [Program], written: [Statement]) -> Bool {
-  found.size == written.size and every at, program in found { program.place == written[at].place() }
-}
-
-fn read_source(files: [SourceFile]) -> Source {
-  // Each program statement becomes one program, in the order of the source.
-  claim if succeeds {
-    split_files(files) returns written
-      and are_read_from(result.programs, written.filter(statement => statement.is_next("program")))
-  }
-
-  all = split_files(files)
-  definitions = read_definitions(all.filter(statement => not statement.is_next("program")))
-  season = definitions.season else fail Errors { reports: [missing_season(files[0])] }
-  found = read_programs(all.filter(statement => statement.is_next("program")), definitions)
-  precedence = read_precedence(found)
-  Source {
-    season,
-    zones: definitions.all_zones(),
-    transmitters: definitions.transmitters,
-    programs: found,
-    precedence,
-  }
-}
-
-fn fail_if_any(take reports: List<Report>) {
-  if not reports.is_empty() { fail Errors { reports } }
-}
-
-spec fn statements_of(file: SourceFile) -> [Statement] {
-  if statements.split(file.name, file.text) returns all { all } else { [] }
-}
-
-fn split_files(files: [SourceFile]) -> List<Statement> {
-  claim if succeeds {
-    every file in files { statements.split(file.name, file.text) returns _ }
-  }
-
-  claim if succeeds { result == files.flat_map(file => statements_of(file)) }
-
-  var all = List<Statement>(), errors = List<Report>()
-  for file in files {
-    all.append(statements.split(file.name, file.text)) catch report { errors.push(report) }
-  }
-
-  fail_if_any(errors)
-  all
-}
-
-fn read_definitions(take all: List<Statement>) -> Definitions {
-  var definitions = Definitions(), errors = List<Report>()
-  for edit statement in all {
-    definitions.add(edit statement) catch report { errors.push(report) }
-  }
-
-  fail_if_any(errors)
-  definitions
-}
-
-fn missing_season(file: SourceFile) -> Report {
-  Report {
-    place: Place { file: file.name, line: 1 },
-    message: "there's no season; add a line such as 'season: 2027-03-28 to 2027-10-30'",
-  }
-}
-
-fn read_programs(take all: List<Statement>, definitions: Definitions) -> List<Program> {
-  claim if succeeds { have_own_names(result) and are_read_from(result, old all) }
-
-  var found = List<Program>(), names = Map<Text, Text>(), errors = List<Report>()
-  for at, edit statement in all {
-    invariant if errors.is_empty() { are_read_from(found, (old all)[..at]) }
-    invariant every program in found { names.has(appearance(program.phrase.name)) }
-
-    found.push(read_program(edit statement, edit names, definitions)) catch report {
-      errors.push(report)
-    }
-  }
-
-  fail_if_any(errors)
-  found
-}
-
-// A row only has a name to say which phrase it came from, so no two names may look the same.
-// `names` has the earlier ones, by their appearance.
-fn read_program(
-  edit statement: Statement,
-  edit names: Map<Text, Text>,
-  definitions: Definitions,
-) -> Program {
-  claim if succeeds { result.place == (old statement).place() }
-  claim every key: Text {
-    if (old names).has(key) { names.has(key) }
-  }
-
-  claim if succeeds {
-    names.has(appearance(result.phrase.name))
-      and not (old names).has(appearance(result.phrase.name))
-  }
-
-  statement.need("program")
-  name = statement.name("a name for the program")
-  looks = appearance(name)
-  if names.get(looks) is some(earlier) {
-    likeness = if earlier == name { "" } else { ", which looks the same in a row" }
-    fail statement.refusal("there's already a program named '{earlier}'{likeness}")
-  }
-
-  names[looks] = name
-  statement.need(":")
-  Program {
-    place: statement.place(),
-    phrase: programs.read_phrase(edit statement, name, definitions),
   }
 }
 
@@ -364,7 +228,7 @@ fn lower_programs(all: [Program], season: DateRange) -> List<Row> {
     invariant if errors.is_empty() { has_fewest_each(rows, all[..at]) }
 
     own_rows = program.phrase.lower(season) catch troubled {
-      errors.append(program.reports_of(troubled))
+      errors.append(reports_of(program, troubled))
       continue
     }
 
@@ -378,8 +242,8 @@ fn lower_programs(all: [Program], season: DateRange) -> List<Row> {
 }
 
 fn book_programs(source: Source) -> List<Timetable> {
-  claim if succeeds { source.is_booked_in(result) and source.is_safe_in(result) }
-  claim if source.has_trouble() { fails } else { succeeds or source.has_clash() }
+  claim if succeeds { is_booked_in(source, result) and is_safe_in(source, result) }
+  claim if has_trouble(source) { fails } else { succeeds or has_clash(source) }
 
   requests = requests_of(source)
   transmitters.book(source.transmitters, requests) catch found {
@@ -405,8 +269,8 @@ fn clash_report(source: Source, transmitter: Int, clash: Clash) -> Report {
 }
 
 fn requests_of(source: Source) -> List<Request> {
-  claim if succeeds { source.makes(result) }
-  claim fails == source.has_trouble()
+  claim if succeeds { makes(source, result) }
+  claim fails == has_trouble(source)
 
   var requests = List<Request>(), errors = List<Report>()
   for at, program in source.programs {
@@ -414,11 +278,11 @@ fn requests_of(source: Source) -> List<Request> {
       == any done in source.programs[..at] { done.phrase.has_trouble_in(source.season) }
     invariant if errors.is_empty() {
       requests.size == at
-        and every done, request in requests { source.is_request_of(done, request) }
+        and every done, request in requests { is_request_of(source, done, request) }
     }
 
     minutes = program.phrase.minutes(source.season) catch troubled {
-      errors.append(program.reports_of(troubled))
+      errors.append(reports_of(program, troubled))
       continue
     }
 
@@ -436,28 +300,28 @@ fn requests_of(source: Source) -> List<Request> {
   requests
 }
 
-fn Program.reports_of(self, troubled: TroubledDays) -> List<Report> {
-  troubled.days.map(((day, trouble)) => @report_on(day, explanation(trouble)))
+fn reports_of(program: Program, troubled: TroubledDays) -> List<Report> {
+  troubled.days.map(((day, trouble)) => report_on(program, day, explanation(trouble)))
 }
 
 fn warnings_for(source: Source, listing: Listing) -> List<Report> {
   claim every program in source.programs {
-    listing.has_row(program.phrase.name) or result.has(program.no_broadcasts())
+    listing.has_row(program.phrase.name) or result.has(no_broadcasts(program))
   }
 
   on_air = listing.programs()
   on_each = listing.programs_by_transmitter()
   source.programs.flat_map(program => {
-    if not on_air.has(program.phrase.name) { return [program.no_broadcasts()] }
+    if not on_air.has(program.phrase.name) { return [no_broadcasts(program)] }
     lost = program.phrase.via.filter(at => not on_each[at].has(program.phrase.name)).keys().sorted()
-    program.length_warnings(source.season)
-      + lost.map(at => program.no_broadcasts_on(source.transmitters[at]))
+    length_warnings(program, source.season)
+      + lost.map(at => no_broadcasts_on(program, source.transmitters[at]))
   })
 }
 
 fn join_warnings(source: Source, listing: Listing) -> List<Report> {
   claim if listing is :by_transmitter(timetables) and timetables.size == source.transmitters.size {
-    source.has_overruns_covered(timetables, result)
+    has_overruns_covered(source, timetables, result)
   }
 
   :by_transmitter(timetables) = listing else return []
@@ -479,37 +343,39 @@ fn join_warnings(source: Source, listing: Listing) -> List<Report> {
   warnings
 }
 
-fn Program.no_broadcasts(self) -> Report {
-  Report { place: @place, message: "'{@phrase.name}' has no broadcasts this season" }
+fn no_broadcasts(program: Program) -> Report {
+  Report { place: program.place, message: "'{program.phrase.name}' has no broadcasts this season" }
 }
 
-fn Program.no_broadcasts_on(self, transmitter: Transmitter) -> Report {
+fn no_broadcasts_on(program: Program, transmitter: Transmitter) -> Report {
   Report {
-    place: @place,
-    message: "'{@phrase.name}' has no broadcasts on '{transmitter.name}' this season",
+    place: program.place,
+    message: "'{program.phrase.name}' has no broadcasts on '{transmitter.name}' this season",
   }
 }
 
-fn Program.length_warnings(self, season: DateRange) -> List<Report> {
+fn length_warnings(program: Program, season: DateRange) -> List<Report> {
   var warnings = List<Report>()
   for day in season.first..=season.last {
-    if not @phrase.is_due_on(day) { continue }
-    gains = @phrase.slot.minutes_gained_on(day) catch _ {
+    if not program.phrase.is_due_on(day) { continue }
+    gains = program.phrase.slot.minutes_gained_on(day) catch _ {
       panic("a program that has rows has no troubled day")
     }
 
     for gained in gains {
       amount = gained.abs().with_noun("minute", "minutes")
       direction = if gained > 0 { "longer" } else { "shorter" }
-      warnings.push(@report_on(day, "is {amount} {direction}, because the clocks change during it"))
+      warnings.push(
+        report_on(program, day, "is {amount} {direction}, because the clocks change during it")
+      )
     }
   }
 
   warnings
 }
 
-fn Program.report_on(self, day: Day, what: Str) -> Report {
-  Report { place: @place, message: "'{@phrase.name}' of {date_text(day)} {what}" }
+fn report_on(program: Program, day: Day, what: Str) -> Report {
+  Report { place: program.place, message: "'{program.phrase.name}' of {date_text(day)} {what}" }
 }
 
 fn explanation(trouble: Trouble) -> Text {

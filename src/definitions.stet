@@ -4,7 +4,8 @@ import ./calendar { DateRange, Day, midnight }
 import ./clocks { Zone }
 import ./names { appearance }
 import ./phrases { Dates }
-import ./statements { Place, Statement }
+import ./reports { Place }
+import ./statements { Statement }
 import ./transmitters { Transmitter }
 import ./values
 

@@ -1,7 +1,7 @@
 // Warns of a transmitter's rows that could clash with the previous season's or the next one's.
 import ./calendar { DateRange, date_text, midnight, minutes_per_day, time_text }
+import ./reports { Report }
 import ./rows { Row }
-import ./statements { Report }
 import ./transmitters { Transmitter }
 
 pub spec fn warns_of_previous(warnings: [Report], transmitter: Transmitter) -> Bool {

@@ -1,9 +1,10 @@
 // Compiles two seasons in a row, and gives one transmitter the rows of both. Days and minutes count
 // from Monday, March 1, 2027, and the seasons meet at the start of day 2.
-import ./compiler { SourceFile }
+import ./compiler
 import ./drawn { date_of }
 import ./model { read_row, transmitted_minutes }
 import ./output
+import ./sources { SourceFile }
 
 // Every broadcast is near the join, by the clocks of a zone that's near universal time.
 type Nudge = Int where -9 <= it <= 9

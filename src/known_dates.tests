@@ -1,7 +1,8 @@
 // A season is only compiled by clock tables that reach as far as it does.
-import ./compiler { SourceFile }
+import ./compiler
 import ./helpers { plain_rows }
 import ./rows { Row }
+import ./sources { SourceFile }
 
 type Year = Int where 2026 <= it <= 2028
 

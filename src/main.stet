@@ -2,10 +2,11 @@
 import cli
 import io
 import system
-import ./compiler { SourceFile }
+import ./compiler
 import ./listings { Listing }
 import ./output
-import ./statements { Report }
+import ./reports { Report }
+import ./sources { SourceFile }
 
 // Compiles programs in their listeners' local time into transmitter rows in universal time.
 data Options {
@@ -17,7 +18,7 @@ type Files = List<cli.File> where it.size > 0
 
 Options is cli.Cli { files as "FILE", transmitter as "--transmitter NAME" }
 
-fn read_source(file: cli.File) -> SourceFile {
+fn load_file(file: cli.File) -> SourceFile {
   SourceFile { name: file.text(), text: io.read_text(file.path()) }
 }
 
@@ -68,7 +69,7 @@ fn main() -> u8 {
   }
 
   // It doesn't give up without cause, and exits with 0 once the table is out.
-  claim compiler.compile called or cli.report called or read_source failed
+  claim compiler.compile called or cli.report called or load_file failed
   claim after compiler.compile(_) returned _ { print_table called or Listing.only returned none }
   claim if Listing.only returned none { result == 2 }
   claim before Listing.only(listing, name) {
@@ -93,7 +94,7 @@ fn main() -> u8 {
     return cli.report(cli.invalid("airtime", "{e.name} can be given only once"))
   }
 
-  files = options.files.map(read_source) catch e { return io.report(2, "airtime: {e}") }
+  files = options.files.map(load_file) catch e { return io.report(2, "airtime: {e}") }
   schedule = compiler.compile(files) catch errors {
     for report in errors.reports { io.print_error(report.text()) }
     return 1

@@ -1,8 +1,9 @@
 // What a source defines once is held once, however often it's named.
 import tasks
 import ./calendar { date_text }
-import ./compiler { SourceFile }
+import ./compiler
 import ./helpers { plain_rows }
+import ./sources { SourceFile }
 
 const count = 1000
 

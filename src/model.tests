@@ -1,10 +1,11 @@
 // Compares the whole compiler, from source text to printed rows and reports, with a slow model that
 // watches a clock minute by minute. The model shares no code with it.
 import time
-import ./compiler { SourceFile }
+import ./compiler
 import ./drawn { Choice, Clocks, Days, Listed, Program, Service, Show, Stretch }
 import ./helpers { fewest_rows }
 import ./output
+import ./sources { SourceFile }
 
 fn includes(days: Days, weekday: Int) -> Bool {
   match days {

@@ -1,5 +1,6 @@
 // Whatever a name is for, the compiler goes by how it looks.
-import ./compiler { Schedule, SourceFile }
+import ./compiler { Schedule }
+import ./sources { SourceFile }
 
 table Gap   | text: Str {
   one       | " "

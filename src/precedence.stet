@@ -1,9 +1,9 @@
 // Finds the programs that each one gives way to. Any of them may come later in the source, so this
 // waits until they've all been read.
-part of compiler
+part of sources
 
 // Both have an item for each program. A program has a higher rank than those that it gives way to.
-data Precedence { gives_way_to: List<List<Int>>, ranks: List<Int> }
+pub data Precedence { gives_way_to: List<List<Int>>, ranks: List<Int> }
 
 fn read_precedence(all: [Program]) -> Precedence {
   var indexes = Map<Text, Int>(), gives_way_to = List<List<Int>>(), errors = List<Report>()

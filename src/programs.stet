@@ -4,8 +4,9 @@ import ./clocks { DoubtKind }
 import ./definitions { Definitions }
 import ./names { appearance }
 import ./phrases { DateLists, Dates, LeadIn, Phrase }
+import ./reports { Report }
 import ./slots { Ending, Slot, StartTime, Treatment }
-import ./statements { Mention, Report, Statement }
+import ./statements { Mention, Statement }
 import ./values
 
 table Clause   | words: Str {

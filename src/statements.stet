@@ -2,13 +2,7 @@
 import scan
 import unicode
 import ./names
-
-pub data Place { file: Text, line: Int }
-
-// Something to tell the scheduler about a line of the source.
-pub data Report { place: Place, message: Text }
-
-pub fn Report.text(self) -> Text { "{@place.file}:{@place.line}: {@message}" }
+import ./reports { Place, Report }
 
 // A word in quotes is always a name, and never a keyword or a value.
 data Word { text: Text, line: Int, is_quoted: Bool = false }

@@ -4,9 +4,9 @@ part proofs/transmitters
 import ./calendar { Minutes }
 import ./clashes { Clash, are_clashing, is_on }
 import ./pieces
+import ./reports { Place }
 import ./rows { Row, are_fewest, rows_airing }
 import ./spans { MinuteSet, Span, is_in, is_in_soon }
-import ./statements { Place }
 
 // Its `changeover` is how long it has to be off the air between two different programs.
 pub data Transmitter { place: Place, name: Text, changeover: Minutes }

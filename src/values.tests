@@ -1,7 +1,8 @@
+import ./reports { Report }
 import ./statements
 
 // What a reader makes of the whole text, or its message.
-fn read(text: Str, reader: fn(edit Statement) -> Text fails statements.Report) -> Text {
+fn read(text: Str, reader: fn(edit Statement) -> Text fails Report) -> Text {
   {
     var statement = copy statements.split("in", text)[0]
     value = reader(edit statement)
