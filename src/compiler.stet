@@ -1,10 +1,10 @@
 // From the text of the source files to the rows.
-part proofs/compiler
+part proofs/compiler, proofs/two_seasons
 
-import ./calendar { DateRange, Day, date_text, day_of, minute_text }
+import ./calendar { DateRange, date_text, day_of, minute_text }
 import ./clashes { Clash }
-import ./definitions { DefinedZone }
 import ./joins
+import ./known_dates
 import ./listings { Listing }
 import ./phrases { TroubledDays }
 import ./programs
@@ -13,7 +13,8 @@ import ./rows { Row, are_fewest, rows_airing }
 import ./slots { Edge, Trouble }
 import ./sources { Program, Source, SourceFile, have_own_names }
 import ./spans { is_in }
-import ./transmitters { Request, Timetable, Transmitter }
+import ./transmitters { Request, Timetable }
+import ./warnings
 
 pub data Schedule { listing: Listing, warnings: List<Report> }
 
@@ -69,12 +70,6 @@ spec fn is_safe_in(source: Source, timetables: [Timetable]) -> Bool {
   }
 }
 
-spec fn has_overruns_covered(source: Source, timetables: [Timetable], warnings: [Report]) -> Bool {
-  timetables.size == source.transmitters.size and every at, timetable in timetables {
-    joins.cover_overruns(warnings, source.transmitters[at], timetable.rows, source.season)
-  }
-}
-
 spec fn has_clash(source: Source) -> Bool {
   any requests: List<Request> {
     makes(source, requests) and transmitters.has_clash(source.transmitters, requests)
@@ -83,10 +78,6 @@ spec fn has_clash(source: Source) -> Bool {
 
 spec fn has_trouble(source: Source) -> Bool {
   any program in source.programs { program.phrase.has_trouble_in(source.season) }
-}
-
-spec fn has_stale_zone(source: Source) -> Bool {
-  any program in source.programs { not program.phrase.slot.zone.is_known_for(source.season) }
 }
 
 // Each stage reports all of its errors, and the next doesn't run after any, since it would only
@@ -110,7 +101,7 @@ pub fn compile(files: [SourceFile]) -> Schedule {
   }
 
   claim if sources.read(files) returns source {
-    if has_stale_zone(source) or has_trouble(source) {
+    if known_dates.has_stale_zone(source) or has_trouble(source) {
       fails
     } else {
       succeeds or has_clash(source)
@@ -138,7 +129,8 @@ pub fn compile(files: [SourceFile]) -> Schedule {
   // No program is off the air all season without a word.
   claim if succeeds and sources.read(files) returns source {
     every program in source.programs {
-      result.listing.has_row(program.phrase.name) or result.warnings.has(no_broadcasts(program))
+      result.listing.has_row(program.phrase.name)
+        or result.warnings.has(warnings.no_broadcasts(program))
     }
   }
 
@@ -146,71 +138,19 @@ pub fn compile(files: [SourceFile]) -> Schedule {
   claim if succeeds
       and sources.read(files) returns source
       and result.listing is :by_transmitter(timetables) {
-    has_overruns_covered(source, timetables, result.warnings)
+    joins.has_overruns_covered(source, timetables, result.warnings)
   }
 
   source = sources.read(files)
-  refuse_stale_zones(source)
+  known_dates.refuse_stale_zones(source)
   listing: Listing = if source.transmitters.is_empty() {
     :plain(lower_programs(source.programs, source.season))
   } else {
     :by_transmitter(book_programs(source))
   }
 
-  warnings = warnings_for(source, listing) + join_warnings(source, listing)
-  Schedule { listing, warnings }
-}
-
-// If two seasons in a row give a transmitter the same changeover, and neither warns about the
-// other, their rows together never clash on it. Each source has it at an index of its own.
-pub proof fn seasons_join_safely(
-  earlier: [SourceFile],
-  later: [SourceFile],
-  one: Size,
-  other: Size,
-) {
-  require not earlier.is_empty(), not later.is_empty()
-
-  claim if sources.read(earlier) returns before
-      and sources.read(later) returns after
-      and after.season.first == before.season.last + 1
-      and before.transmitters.get(one) is some(ending)
-      and after.transmitters.get(other) is some(starting)
-      and ending.changeover == starting.changeover
-      and compile(earlier) returns first
-      and compile(later) returns second
-      and not joins.warns_of_next(first.warnings, ending)
-      and not joins.warns_of_previous(second.warnings, starting) {
-    first.listing is :by_transmitter(old_tables)
-      and second.listing is :by_transmitter(new_tables)
-      and transmitters.are_safe(old_tables[one].rows + new_tables[other].rows, ending.changeover)
-  }
-}
-
-// Only the zones that programs name are held to the season.
-fn refuse_stale_zones(source: Source) {
-  claim fails
-    == any program in source.programs { not program.phrase.slot.zone.is_known_for(source.season) }
-
-  var stale = Set<Text>()
-  for program in source.programs {
-    zone = program.phrase.slot.zone
-    if not zone.is_known_for(source.season) { stale.add(zone.name) }
-  }
-
-  if stale.is_empty() { return }
-  fail Errors {
-    reports: source.zones.filter(defined => stale.has(defined.zone.name)).map(stale_zone),
-  }
-}
-
-fn stale_zone(defined: DefinedZone) -> Report {
-  known = "{date_text(defined.zone.known.first)} to {date_text(defined.zone.known.last)}"
-  Report {
-    place: defined.place,
-    message: "zone '{defined.zone.name}' is only known from {known}, which doesn't cover the season; "
-      + "list more changes, or write 'known from DATE to DATE' after them",
-  }
+  found = warnings.about_programs(source, listing) + joins.overrun_warnings(source, listing)
+  Schedule { listing, warnings: found }
 }
 
 fn lower_programs(all: [Program], season: DateRange) -> List<Row> {
@@ -301,81 +241,7 @@ fn requests_of(source: Source) -> List<Request> {
 }
 
 fn reports_of(program: Program, troubled: TroubledDays) -> List<Report> {
-  troubled.days.map(((day, trouble)) => report_on(program, day, explanation(trouble)))
-}
-
-fn warnings_for(source: Source, listing: Listing) -> List<Report> {
-  claim every program in source.programs {
-    listing.has_row(program.phrase.name) or result.has(no_broadcasts(program))
-  }
-
-  on_air = listing.programs()
-  on_each = listing.programs_by_transmitter()
-  source.programs.flat_map(program => {
-    if not on_air.has(program.phrase.name) { return [no_broadcasts(program)] }
-    lost = program.phrase.via.filter(at => not on_each[at].has(program.phrase.name)).keys().sorted()
-    length_warnings(program, source.season)
-      + lost.map(at => no_broadcasts_on(program, source.transmitters[at]))
-  })
-}
-
-fn join_warnings(source: Source, listing: Listing) -> List<Report> {
-  claim if listing is :by_transmitter(timetables) and timetables.size == source.transmitters.size {
-    has_overruns_covered(source, timetables, result)
-  }
-
-  :by_transmitter(timetables) = listing else return []
-  var warnings = List<Report>()
-  for at, timetable in timetables {
-    invariant every done in 0..at {
-      done < source.transmitters.size
-        and joins.cover_overruns(
-          warnings,
-          source.transmitters[done],
-          timetables[done].rows,
-          source.season,
-        )
-    }
-
-    warnings.append(joins.warnings_for(source.transmitters[at], timetable.rows, source.season))
-  }
-
-  warnings
-}
-
-fn no_broadcasts(program: Program) -> Report {
-  Report { place: program.place, message: "'{program.phrase.name}' has no broadcasts this season" }
-}
-
-fn no_broadcasts_on(program: Program, transmitter: Transmitter) -> Report {
-  Report {
-    place: program.place,
-    message: "'{program.phrase.name}' has no broadcasts on '{transmitter.name}' this season",
-  }
-}
-
-fn length_warnings(program: Program, season: DateRange) -> List<Report> {
-  var warnings = List<Report>()
-  for day in season.first..=season.last {
-    if not program.phrase.is_due_on(day) { continue }
-    gains = program.phrase.slot.minutes_gained_on(day) catch _ {
-      panic("a program that has rows has no troubled day")
-    }
-
-    for gained in gains {
-      amount = gained.abs().with_noun("minute", "minutes")
-      direction = if gained > 0 { "longer" } else { "shorter" }
-      warnings.push(
-        report_on(program, day, "is {amount} {direction}, because the clocks change during it")
-      )
-    }
-  }
-
-  warnings
-}
-
-fn report_on(program: Program, day: Day, what: Str) -> Report {
-  Report { place: program.place, message: "'{program.phrase.name}' of {date_text(day)} {what}" }
+  troubled.days.map(((day, trouble)) => program.report_on(day, explanation(trouble)))
 }
 
 fn explanation(trouble: Trouble) -> Text {

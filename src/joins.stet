@@ -1,8 +1,11 @@
 // Warns of a transmitter's rows that could clash with the previous season's or the next one's.
+// That these warnings are enough is proved by `seasons_join_safely`.
 import ./calendar { DateRange, date_text, midnight, minutes_per_day, time_text }
+import ./listings { Listing }
 import ./reports { Report }
 import ./rows { Row }
-import ./transmitters { Transmitter }
+import ./sources { Source }
+import ./transmitters { Timetable, Transmitter }
 
 pub spec fn warns_of_previous(warnings: [Report], transmitter: Transmitter) -> Bool {
   any row: Row { warnings.has(starts_early(transmitter, row)) }
@@ -13,7 +16,7 @@ pub spec fn warns_of_next(warnings: [Report], transmitter: Transmitter) -> Bool 
 }
 
 // Unless there's a warning, the transmitter isn't on before the season, and is free when it ends.
-pub spec fn cover_overruns(
+spec fn cover_overruns(
   warnings: [Report],
   transmitter: Transmitter,
   rows: [Row],
@@ -30,8 +33,42 @@ pub spec fn cover_overruns(
   }
 }
 
+pub spec fn has_overruns_covered(
+  source: Source,
+  timetables: [Timetable],
+  warnings: [Report],
+) -> Bool {
+  timetables.size == source.transmitters.size and every at, timetable in timetables {
+    cover_overruns(warnings, source.transmitters[at], timetable.rows, source.season)
+  }
+}
+
+pub fn overrun_warnings(source: Source, listing: Listing) -> List<Report> {
+  claim if listing is :by_transmitter(timetables) and timetables.size == source.transmitters.size {
+    has_overruns_covered(source, timetables, result)
+  }
+
+  :by_transmitter(timetables) = listing else return []
+  var warnings = List<Report>()
+  for at, timetable in timetables {
+    invariant every done in 0..at {
+      done < source.transmitters.size
+        and cover_overruns(
+          warnings,
+          source.transmitters[done],
+          timetables[done].rows,
+          source.season,
+        )
+    }
+
+    warnings.append(transmitter_warnings(source.transmitters[at], timetable.rows, source.season))
+  }
+
+  warnings
+}
+
 // The changeover between two seasons is only counted at the end of the earlier one.
-pub fn warnings_for(transmitter: Transmitter, rows: [Row], season: DateRange) -> List<Report> {
+fn transmitter_warnings(transmitter: Transmitter, rows: [Row], season: DateRange) -> List<Report> {
   claim cover_overruns(result, transmitter, rows, season)
 
   var warnings = List<Report>()

@@ -58,7 +58,8 @@ pub fn Listing.programs(self) -> Set<Text> {
   }
 }
 
-pub fn Listing.programs_by_transmitter(self) -> List<Set<Text>> {
+// The programs that have rows on each transmitter.
+pub fn Listing.programs_on_each(self) -> List<Set<Text>> {
   :by_transmitter(timetables) = self else return []
   timetables.map(timetable => programs_in(timetable.rows))
 }

@@ -2,7 +2,7 @@
 part precedence
 
 import graph
-import ./calendar { DateRange }
+import ./calendar { DateRange, Day, date_text }
 import ./definitions { DefinedZone, Definitions }
 import ./names { appearance }
 import ./phrases { Phrase }
@@ -14,6 +14,11 @@ import ./transmitters { Transmitter }
 pub data SourceFile { name: Text, text: Text }
 
 pub data Program { place: Place, phrase: Phrase }
+
+// A report about its broadcast of one day.
+pub fn Program.report_on(self, day: Day, what: Str) -> Report {
+  Report { place: @place, message: "'{@phrase.name}' of {date_text(day)} {what}" }
+}
 
 // Its lists are in the order of the source.
 pub type Source {
