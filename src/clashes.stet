@@ -1,5 +1,5 @@
 // Finds the programs that get in each other's way on one transmitter. Programs go by their indexes
-// in the source's order, and `aired` has the minutes of each that the transmitter carries.
+// in the source's order, and `on_air` has the minutes of each that it carries, with their lead-ins.
 import ./calendar { Minute, Minutes }
 import ./spans { MinuteSet, Span, is_in }
 
@@ -10,18 +10,18 @@ pub data Clashes { list: List<Clash> } where not list.is_empty()
 
 data Booking { program: Int, span: Span }
 
-pub spec fn is_on(aired: Map<Int, MinuteSet>, program: Int, minute: Int) -> Bool {
-  aired.get(program) is some(minutes) and is_in(minutes.spans, minute)
+pub spec fn is_on(by_program: Map<Int, MinuteSet>, program: Int, minute: Int) -> Bool {
+  by_program.get(program) is some(minutes) and is_in(minutes.spans, minute)
 }
 
 // In some minute one program is on, and another is also on or has been off for less than the
 // changeover.
-pub spec fn are_clashing(aired: Map<Int, MinuteSet>, changeover: Int) -> Bool {
-  any one, _ in aired {
-    any other, _ in aired {
+pub spec fn are_clashing(on_air: Map<Int, MinuteSet>, changeover: Int) -> Bool {
+  any one, _ in on_air {
+    any other, _ in on_air {
       one != other and any now: Int {
-        is_on(aired, one, now)
-          and any then: Int { 0 <= now - then <= changeover and is_on(aired, other, then) }
+        is_on(on_air, one, now)
+          and any then: Int { 0 <= now - then <= changeover and is_on(on_air, other, then) }
       }
     }
   }
@@ -41,15 +41,15 @@ spec fn are_in_order(bookings: [Booking]) -> Bool {
   }
 }
 
-pub fn refuse_any(aired: Map<Int, MinuteSet>, changeover: Minutes) {
-  claim fails == are_clashing(aired, changeover)
+pub fn refuse_any(on_air: Map<Int, MinuteSet>, changeover: Minutes) {
+  claim fails == are_clashing(on_air, changeover)
 
-  bookings = bookings_in_order(aired)
+  bookings = bookings_in_order(on_air)
   if not has_clash(bookings, changeover) { return }
 
   prove every one in bookings {
     every other in bookings {
-      if one.hits(other, changeover) { are_clashing(aired, changeover) }
+      if one.hits(other, changeover) { are_clashing(on_air, changeover) }
     }
   } by {
     then = min(one.span.start, other.span.stop - 1)
@@ -59,24 +59,24 @@ pub fn refuse_any(aired: Map<Int, MinuteSet>, changeover: Minutes) {
 
   fail Clashes {
     list: soonest_clashes(bookings, changeover).map((later, (earlier, first)) => {
-      Clash { later, earlier, first, last: last_clash(aired[later], aired[earlier], changeover) }
+      Clash { later, earlier, first, last: last_clash(on_air[later], on_air[earlier], changeover) }
     }),
   }
 }
 
-fn bookings_in_order(aired: Map<Int, MinuteSet>) -> List<Booking> {
+fn bookings_in_order(on_air: Map<Int, MinuteSet>) -> List<Booking> {
   claim are_in_order(result)
   claim every program: Int {
     every minute: Int {
-      is_booked(result, program, minute) == is_on(aired, program, minute)
+      is_booked(result, program, minute) == is_on(on_air, program, minute)
     }
   }
 
   var bookings = List<Booking>()
-  for program, minutes in aired {
+  for program, minutes in on_air {
     invariant every each: Int {
       every minute: Int {
-        is_booked(bookings, each, minute) == (not _rest.has(each) and is_on(aired, each, minute))
+        is_booked(bookings, each, minute) == (not _rest.has(each) and is_on(on_air, each, minute))
       }
     }
 

@@ -1,14 +1,14 @@
-fn aired_of(programs: [List<(Int, Int)>]) -> Map<Int, MinuteSet> {
-  var aired = Map<Int, MinuteSet>()
+fn on_air_of(programs: [List<(Int, Int)>]) -> Map<Int, MinuteSet> {
+  var on_air = Map<Int, MinuteSet>()
   for program, ends in reverse programs {
-    aired[program] = MinuteSet.of(ends.map(((start, stop)) => Span { start, stop }))
+    on_air[program] = MinuteSet.of(ends.map(((start, stop)) => Span { start, stop }))
   }
 
-  aired
+  on_air
 }
 
 fn clashes_of(programs: [List<(Int, Int)>], changeover: Minutes) -> List<Clash> {
-  refuse_any(aired_of(programs), changeover) catch found {
+  refuse_any(on_air_of(programs), changeover) catch found {
     return found.list.sorted_by(clash => clash.later)
   }
 

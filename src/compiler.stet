@@ -1,8 +1,8 @@
 // From the text of the source files to the rows.
 part proofs/compiler, proofs/two_seasons
 
-import ./calendar { DateRange, date_text, day_of, minute_text }
-import ./clashes { Clash }
+import ./calendar { DateRange }
+import ./clashes { is_on }
 import ./joins
 import ./known_dates
 import ./listings { Listing }
@@ -12,8 +12,8 @@ import ./reports { Errors, Report, fail_if_any }
 import ./rows { Row, are_fewest, rows_airing }
 import ./slots { Edge, Trouble }
 import ./sources { Program, Source, SourceFile, have_own_names }
-import ./spans { is_in }
-import ./transmitters { Request, Timetable }
+import ./spans { MinuteSet }
+import ./transmitters { Timetable }
 import ./warnings
 
 pub data Schedule { listing: Listing, warnings: List<Report> }
@@ -38,29 +38,19 @@ spec fn has_fewest_each(rows: [Row], all: [Program]) -> Bool {
   }
 }
 
-// Each request is for just what its program's phrase describes.
-spec fn makes(source: Source, requests: [Request]) -> Bool {
-  requests.size == source.programs.size
-    and every at, request in requests { is_request_of(source, at, request) }
-}
-
-spec fn is_request_of(source: Source, at: Int, request: Request) -> Bool {
-  some(program) = source.programs.get(at) else return false
-  some(favored) = source.precedence.gives_way_to.get(at) else return false
-  request.name == program.phrase.name
-    and request.lead_in == program.phrase.lead_in
-    and request.via == program.phrase.via
-    and (every other: Int { request.gives_way_to.has(other) == favored.has(other) })
-    and every minute: Int {
-      is_in(request.minutes.spans, minute) == program.phrase.describes(source.season, minute)
+// Whether `wanted` has just the minutes that each of these programs' phrases describes.
+spec fn are_wanted(wanted: Map<Int, MinuteSet>, programs: [Program], season: DateRange) -> Bool {
+  every at, program in programs {
+    every minute: Int {
+      is_on(wanted, at, minute) == program.phrase.describes(season, minute)
     }
+  }
 }
 
 spec fn is_booked_in(source: Source, timetables: [Timetable]) -> Bool {
-  timetables.size == source.transmitters.size and any requests: List<Request> {
-    makes(source, requests) and every at, timetable in timetables {
-      timetable.is_right(source.transmitters, at, requests)
-    }
+  timetables.size == source.transmitters.size and any wanted: Map<Int, MinuteSet> {
+    are_wanted(wanted, source.programs, source.season)
+      and every at, timetable in timetables { timetable.is_right(source, at, wanted) }
   }
 }
 
@@ -71,8 +61,8 @@ spec fn is_safe_in(source: Source, timetables: [Timetable]) -> Bool {
 }
 
 spec fn has_clash(source: Source) -> Bool {
-  any requests: List<Request> {
-    makes(source, requests) and transmitters.has_clash(source.transmitters, requests)
+  any wanted: Map<Int, MinuteSet> {
+    are_wanted(wanted, source.programs, source.season) and transmitters.has_clash(source, wanted)
   }
 }
 
@@ -185,59 +175,27 @@ fn book_programs(source: Source) -> List<Timetable> {
   claim if succeeds { is_booked_in(source, result) and is_safe_in(source, result) }
   claim if has_trouble(source) { fails } else { succeeds or has_clash(source) }
 
-  requests = requests_of(source)
-  transmitters.book(source.transmitters, requests) catch found {
-    fail Errors { reports: found.clashes.map(((at, clash)) => clash_report(source, at, clash)) }
-  }
+  transmitters.book(source, minutes_wanted(source))
 }
 
-fn clash_report(source: Source, transmitter: Int, clash: Clash) -> Report {
-  (later, earlier) = (source.programs[clash.later], source.programs[clash.earlier])
-  advice = if later.phrase.lead_in > 0 or earlier.phrase.lead_in > 0 {
-    "; a lead-in counts as time on the air, and is added after any giving way"
-  } else {
-    ""
-  }
-
-  Report {
-    place: later.place,
-    message: "'{later.phrase.name}' clashes with '{earlier.phrase.name}' "
-      + "on '{source.transmitters[transmitter].name}', "
-      + "first at {minute_text(clash.first)} UTC and last on {date_text(day_of(clash.last))}"
-      + advice,
-  }
-}
-
-fn requests_of(source: Source) -> List<Request> {
-  claim if succeeds { makes(source, result) }
+fn minutes_wanted(source: Source) -> Map<Int, MinuteSet> {
+  claim if succeeds { are_wanted(result, source.programs, source.season) }
   claim fails == has_trouble(source)
 
-  var requests = List<Request>(), errors = List<Report>()
+  var wanted = Map<Int, MinuteSet>(), errors = List<Report>()
   for at, program in source.programs {
     invariant (errors.size > 0)
       == any done in source.programs[..at] { done.phrase.has_trouble_in(source.season) }
-    invariant if errors.is_empty() {
-      requests.size == at
-        and every done, request in requests { is_request_of(source, done, request) }
-    }
+    invariant if errors.is_empty() { are_wanted(wanted, source.programs[..at], source.season) }
 
-    minutes = program.phrase.minutes(source.season) catch troubled {
+    wanted[at] = program.phrase.minutes(source.season) catch troubled {
       errors.append(reports_of(program, troubled))
       continue
     }
-
-    requests.push(Request {
-      name: program.phrase.name,
-      minutes,
-      lead_in: program.phrase.lead_in,
-      via: program.phrase.via,
-      gives_way_to: Set.of(source.precedence.gives_way_to[at]),
-      rank: source.precedence.ranks[at],
-    })
   }
 
   fail_if_any(errors)
-  requests
+  wanted
 }
 
 fn reports_of(program: Program, troubled: TroubledDays) -> List<Report> {

@@ -1,15 +1,17 @@
 // Reads the statements that programs refer to: the season, the zones, the lists of dates and the
 // transmitters.
-import ./calendar { DateRange, Day, midnight }
+import ./calendar { DateRange, Day, Minutes, midnight }
 import ./clocks { Zone }
 import ./names { appearance }
 import ./phrases { Dates }
 import ./reports { Place }
 import ./statements { Statement }
-import ./transmitters { Transmitter }
 import ./values
 
 pub data DefinedZone { place: Place, zone: Frozen<Zone> }
+
+// Its `changeover` is how long it has to be off the air between two different programs.
+pub data Transmitter { place: Place, name: Text, changeover: Minutes }
 
 // The maps go by the appearance of a name, and are private so that none is looked up by its bytes.
 pub type Definitions {

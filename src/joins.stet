@@ -1,11 +1,12 @@
 // Warns of a transmitter's rows that could clash with the previous season's or the next one's.
 // That these warnings are enough is proved by `seasons_join_safely`.
 import ./calendar { DateRange, date_text, midnight, minutes_per_day, time_text }
+import ./definitions { Transmitter }
 import ./listings { Listing }
 import ./reports { Report }
 import ./rows { Row }
 import ./sources { Source }
-import ./transmitters { Timetable, Transmitter }
+import ./transmitters { Timetable }
 
 pub spec fn warns_of_previous(warnings: [Report], transmitter: Transmitter) -> Bool {
   any row: Row { warnings.has(starts_early(transmitter, row)) }

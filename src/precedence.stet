@@ -3,7 +3,7 @@
 part of sources
 
 // Both have an item for each program. A program has a higher rank than those that it gives way to.
-pub data Precedence { gives_way_to: List<List<Int>>, ranks: List<Int> }
+pub data Precedence { gives_way_to: List<Set<Int>>, ranks: List<Int> }
 
 fn read_precedence(all: [Program]) -> Precedence {
   var indexes = Map<Text, Int>(), gives_way_to = List<List<Int>>(), errors = List<Report>()
@@ -18,7 +18,7 @@ fn read_precedence(all: [Program]) -> Precedence {
   order = links.reverse_toposort() catch _ { fail Errors { reports: circle_reports(all, links) } }
   var ranks = List.filled(all.size, 0)
   for rank, program in order { ranks[program] = rank }
-  Precedence { gives_way_to, ranks }
+  Precedence { gives_way_to: gives_way_to.map(favored => Set.of(favored)), ranks }
 }
 
 fn Program.find_favored(self, all: [Program], indexes: Map<Text, Int>) -> List<Int> {

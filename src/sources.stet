@@ -3,13 +3,12 @@ part precedence
 
 import graph
 import ./calendar { DateRange, Day, date_text }
-import ./definitions { DefinedZone, Definitions }
+import ./definitions { DefinedZone, Definitions, Transmitter }
 import ./names { appearance }
 import ./phrases { Phrase }
 import ./programs
 import ./reports { Errors, Place, Report, fail_if_any }
 import ./statements { Statement }
-import ./transmitters { Transmitter }
 
 pub data SourceFile { name: Text, text: Text }
 
@@ -38,6 +37,14 @@ pub spec fn have_own_names(all: [Program]) -> Bool {
 
 spec fn are_read_from(found: [Program], written: [Statement]) -> Bool {
   found.size == written.size and every at, program in found { program.place == written[at].place() }
+}
+
+pub spec fn Source.gives_way(self, program: Int, other: Int) -> Bool {
+  @precedence.gives_way_to.get(program) is some(favored) and favored.has(other)
+}
+
+pub spec fn Source.carries(self, transmitter: Int, program: Int) -> Bool {
+  0 <= program < @programs.size and @programs[program].phrase.via.has(transmitter)
 }
 
 // The files count as one source, whose statements may come in any order. So it's read in stages:

@@ -1,9 +1,9 @@
 // Warns of programs that don't go out as they're written.
 import ./calendar { DateRange }
+import ./definitions { Transmitter }
 import ./listings { Listing }
 import ./reports { Report }
 import ./sources { Program, Source }
-import ./transmitters { Transmitter }
 
 pub fn about_programs(source: Source, listing: Listing) -> List<Report> {
   claim every program in source.programs {
