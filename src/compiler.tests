@@ -1,4 +1,5 @@
 import ./helpers { plain_rows }
+import ./calendar
 
 const clocks = SourceFile {
   name: "clocks",

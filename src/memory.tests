@@ -1,4 +1,5 @@
-// What a source defines once is held once, however often it's named.
+// What a source defines once is held once, however often it's named, and a program's minutes are
+// held no longer than they're needed.
 import tasks
 import ./calendar { date_text }
 import ./compiler
@@ -44,4 +45,13 @@ test "any long definition can be named by many programs, or many times by one" {
     ("program p: daily at noon for an hour {start}{mention.repeat(count)}", 1),
   )
   expect count_rows("zone Changing: +00:00, {changes.join(", ")}\n{programs}") == program_count
+}
+
+test "with no transmitters, the programs' minutes aren't all held at once" {
+  text = "season: 2027-01-01 to 2027-12-31\nzone Here: +00:00\n{many_programs("in Here")}"
+  rows = tasks.isolated(limits: tasks.Limits { memory: text.size * 100 }, () => {
+    plain_rows(compiler.compile([SourceFile { name: "in", text }])).size
+  })
+
+  expect rows == count
 }

@@ -1,8 +1,6 @@
-// A recurring program, and how a season of it is lowered into rows.
+// A recurring program, and the minutes that it describes in a season.
 import time
 import ./calendar { DateRange, Day, Weekdays, midnight, weekday }
-import ./pieces
-import ./rows { Row }
 import ./slots { Slot, Trouble }
 import ./spans { MinuteSet, Span, is_in }
 import ./statements { Mention }
@@ -89,13 +87,6 @@ pub spec fn Phrase.describes(self, season: DateRange, minute: Int) -> Bool {
   any day in season.first..=season.last { @describes_on(day, minute) }
 }
 
-// Whether the phrase describes this minute, or has it in a lead-in.
-pub spec fn Phrase.airs(self, season: DateRange, minute: Int) -> Bool {
-  any later: Int {
-    minute <= later <= minute + @lead_in and @describes(season, later)
-  }
-}
-
 spec fn Phrase.opens_before_calendar_on(self, day: Day) -> Bool {
   any minute: Int {
     @slot.is_on_air(day, minute) and minute - @lead_in < calendar.start_of_time
@@ -112,26 +103,6 @@ pub spec fn Phrase.has_trouble_in(self, season: DateRange) -> Bool {
 
 // It's never empty, since a failure with nothing to report could pass for a success.
 pub data TroubledDays { days: List<(Day, Trouble)> } where not days.is_empty()
-
-pub fn Phrase.lower(self, season: DateRange) -> List<Row> {
-  // Each minute of the broadcasts and their lead-ins is in exactly one row, and no other is in any.
-  claim if succeeds {
-    every minute: Int {
-      result.count(row => row.has(minute)) == if @airs(season, minute) { 1 } else { 0 }
-    }
-  }
-
-  claim if succeeds {
-    every row in result { row.program == @name }
-  }
-
-  claim if succeeds { rows.are_fewest(result) }
-  claim fails == @has_trouble_in(season)
-
-  var on_air = @minutes(season)
-  on_air.open_early(@lead_in)
-  rows.fold(@name, pieces.split_at_midnight(on_air))
-}
 
 // These leave out the lead-in, but the calendar has room for it.
 pub fn Phrase.minutes(self, season: DateRange) -> MinuteSet {

@@ -1,6 +1,8 @@
+import ./airings
 import ./calendar { date_text, time_text }
 import ./clocks { Zone }
 import ./helpers { berlin, date, time_of_day }
+import ./rows { Row }
 
 fn dates(first: Str, last: Str) -> DateRange { DateRange { first: date(first), last: date(last) } }
 
@@ -12,6 +14,12 @@ fn hour_on_weekdays(take zone: Zone, start: Str) -> Phrase {
     weekdays: Weekdays.of([0, 1, 2, 3, 4]),
     slot: Slot { zone: Frozen.of(zone), start: time_of_day(start), ending: :after(60) },
   }
+}
+
+fn Phrase.lower(self, season: DateRange) -> List<Row> {
+  var found = List<Row>()
+  airings.add_rows(edit found, @name, @minutes(season))
+  found
 }
 
 // March 1, 2027 is a Monday.

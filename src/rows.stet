@@ -18,10 +18,7 @@ pub spec fn Row.has(self, minute: Int) -> Bool {
     and @hours.start <= minute.floor_mod(minutes_per_day) < @hours.stop
 }
 
-// How many of the rows put the program with this name on the air in this minute.
-pub spec fn rows_airing(rows: [Row], name: Str, minute: Int) -> Int {
-  rows.count(row => row.program == name and row.has(minute))
-}
+pub spec fn rows_named(rows: [Row], name: Str) -> [Row] { rows.filter(row => row.program == name) }
 
 spec fn is_aired(rows: [Row], hours: Hours, day: Int) -> Bool {
   any row in rows { row.hours == hours and row.runs_on(day) }

@@ -1,33 +1,15 @@
-// Puts programs on the transmitters that carry them. Both go by their indexes in the source. A
-// program's minutes are `wanted` as its phrase describes them, `left` once it has given way, and
-// `on_air` once they have their lead-ins.
+// Puts programs on the transmitters that carry them. Both go by their indexes in the source.
 part proofs/transmitters
 
+import ./airings { are_rows_of, has_lead_ins, is_aired_by }
 import ./calendar { Minutes, date_text, day_of, minute_text }
 import ./clashes { Clash, are_clashing, is_on }
-import ./pieces
 import ./reports { Errors, Report }
-import ./rows { Row, are_fewest, rows_airing }
+import ./rows { Row, rows_named }
 import ./sources { Program, Source, have_own_names }
-import ./spans { MinuteSet, Span, is_in, is_in_soon }
+import ./spans { MinuteSet, Span, is_in }
 
 pub data Timetable { transmitter: Text, rows: List<Row> }
-
-// Whether `on_air` has just what's `left` of each program, and its lead-ins.
-spec fn has_lead_ins(
-  on_air: Map<Int, MinuteSet>,
-  left: Map<Int, MinuteSet>,
-  programs: [Program],
-) -> Bool {
-  (every program: Int { on_air.has(program) == left.has(program) })
-    and every at, program in programs {
-      every minute: Int {
-        is_on(on_air, at, minute)
-          == (left.get(at) is some(minutes)
-            and is_in_soon(minutes.spans, program.phrase.lead_in, minute))
-      }
-    }
-}
 
 // A transmitter that follows these rows is never given two programs in one minute, or less than its
 // changeover between two.
@@ -47,11 +29,17 @@ pub spec fn Timetable.is_right(self, source: Source, at: Int, wanted: Map<Int, M
   0 <= at < source.transmitters.size
     and @transmitter == source.transmitters[at].name
     and any left: Map<Int, MinuteSet> {
-      is_left_on(left, source, at, wanted) and any on_air: Map<Int, MinuteSet> {
-        has_lead_ins(on_air, left, source.programs)
-          and are_rows_of(@rows, source.programs, on_air, source.programs.size)
-      }
+      is_left_on(left, source, at, wanted)
+        and are_named_after(@rows, source.programs, left)
+        and every program, own in left { is_aired_by(@rows, source.programs[program].phrase, own) }
     }
+}
+
+// Each row has the name of a program that's in the map.
+spec fn are_named_after(rows: [Row], programs: [Program], by_program: Map<Int, MinuteSet>) -> Bool {
+  every row in rows {
+    any at, program in programs { by_program.has(at) and row.program == program.phrase.name }
+  }
 }
 
 // Whether `left` has just the transmitter's programs, each with what's left of it.
@@ -72,7 +60,8 @@ pub spec fn has_clash(source: Source, wanted: Map<Int, MinuteSet>) -> Bool {
   any at, transmitter in source.transmitters {
     any left: Map<Int, MinuteSet> {
       is_left_on(left, source, at, wanted) and any on_air: Map<Int, MinuteSet> {
-        has_lead_ins(on_air, left, source.programs) and are_clashing(on_air, transmitter.changeover)
+        each_has_lead_ins(on_air, left, source.programs)
+          and are_clashing(on_air, transmitter.changeover)
       }
     }
   }
@@ -102,13 +91,13 @@ pub fn book(source: Source, wanted: Map<Int, MinuteSet>) -> List<Timetable> {
     // clashes, so that they can't book the transmitter twice.
     left = give_way(source, wanted, carried[at], transmitter.changeover)
     prove is_left_on(left, source, at, wanted)
-    on_air = with_lead_ins(source.programs, left)
+    on_air = each_with_lead_ins(source.programs, left)
     clashes.refuse_any(on_air, transmitter.changeover) catch own {
       found.append(own.list.map(clash => (at, clash)))
       continue
     }
 
-    own_rows = rows_of(source.programs, on_air)
+    own_rows = rows_in_order(source.programs, on_air)
     proof rows_are_safe(own_rows, source.programs, on_air, transmitter.changeover)
     timetables.push(Timetable { transmitter: transmitter.name, rows: own_rows })
   }
@@ -231,33 +220,47 @@ fn what_is_left(
   wanted.without(MinuteSet.of(taken))
 }
 
-fn with_lead_ins(programs: [Program], take left: Map<Int, MinuteSet>) -> Map<Int, MinuteSet> {
-  claim has_lead_ins(result, old left, programs)
+spec fn each_has_lead_ins(
+  on_air: Map<Int, MinuteSet>,
+  left: Map<Int, MinuteSet>,
+  programs: [Program],
+) -> Bool {
+  (every at: Int { on_air.has(at) == left.has(at) }) and every at, own in left {
+    0 <= at < programs.size and has_lead_ins(on_air[at], own, programs[at].phrase)
+  }
+}
 
-  var on_air = left
-  for program, edit minutes in on_air { minutes.open_early(programs[program].phrase.lead_in) }
+fn each_with_lead_ins(programs: [Program], take left: Map<Int, MinuteSet>) -> Map<Int, MinuteSet> {
+  claim each_has_lead_ins(result, old left, programs)
+
+  var on_air = Map<Int, MinuteSet>()
+  for at, own in take left { on_air[at] = airings.with_lead_ins(programs[at].phrase, own) }
   on_air
 }
 
-fn rows_of(programs: [Program], on_air: Map<Int, MinuteSet>) -> List<Row> {
+spec fn each_has_rows(rows: [Row], programs: [Program], on_air: Map<Int, MinuteSet>) -> Bool {
+  are_named_after(rows, programs, on_air) and every at, own in on_air {
+    0 <= at < programs.size and are_rows_of(rows_named(rows, programs[at].phrase.name), own)
+  }
+}
+
+fn rows_in_order(programs: [Program], on_air: Map<Int, MinuteSet>) -> List<Row> {
   proved require have_own_names(programs)
-  claim are_rows_of(result, programs, on_air, programs.size)
+  claim each_has_rows(result, programs, on_air)
 
   in_order = on_air.keys().sorted()
   var found = List<Row>()
   for at, program in in_order {
-    invariant are_rows_of(found, programs, on_air, if at == 0 { 0 } else { in_order[at - 1] + 1 })
+    invariant every done in in_order[..at] {
+      0 <= done < programs.size
+        and are_rows_of(rows_named(found, programs[done].phrase.name), on_air[done])
+    }
 
-    own_rows = rows.fold(programs[program].phrase.name, pieces.split_at_midnight(on_air[program]))
-    proof one_more_program(
-      found,
-      own_rows,
-      programs,
-      on_air,
-      if at == 0 { 0 } else { in_order[at - 1] + 1 },
-      program,
-    )
-    found.append(own_rows)
+    invariant every row in found {
+      any done in in_order[..at] { row.program == programs[done].phrase.name }
+    }
+
+    airings.add_rows(edit found, programs[program].phrase.name, on_air[program])
   }
 
   found

@@ -1,4 +1,4 @@
-// Why giving way in order, and then gathering the rows, keeps what's proved of each program.
+// Why giving way in order leaves each program the right minutes, and why its rows are then safe.
 part of transmitters
 
 // Those that it gives way to are already there, so no later program changes what it should have.
@@ -55,62 +55,14 @@ proof fn one_more_settled(
   prove every done, _ in before { is_settled(after, source, wanted, carried, done, changeover) }
 }
 
-// The rows have what's on the air of the programs before `count`, and nothing else.
-spec fn are_rows_of(
-  rows: [Row],
-  programs: [Program],
-  on_air: Map<Int, MinuteSet>,
-  count: Int,
-) -> Bool {
-  (every program in 0..programs.size {
-    every minute: Int {
-      rows_airing(rows, programs[program].phrase.name, minute)
-        == if program < count and is_on(on_air, program, minute) { 1 } else { 0 }
-    }
-  })
-    and (every each in programs {
-      are_fewest(rows.filter(row => row.program == each.phrase.name))
-    })
-    and every row in rows {
-      any program in 0..min(count, programs.size) { row.program == programs[program].phrase.name }
-    }
-}
-
-proof fn one_more_program(
-  rows: [Row],
-  more: [Row],
-  programs: [Program],
-  on_air: Map<Int, MinuteSet>,
-  count: Int,
-  program: Int,
-) {
-  require 0 <= count <= program < programs.size, have_own_names(programs)
-  require are_rows_of(rows, programs, on_air, count), are_fewest(more)
-  require every skipped in count..program { not on_air.has(skipped) }
-  require every row in more { row.program == programs[program].phrase.name }
-  require every minute: Int {
-    more.count(row => row.has(minute)) == if is_on(on_air, program, minute) { 1 } else { 0 }
-  }
-
-  claim are_rows_of(rows + more, programs, on_air, program + 1)
-
-  name = programs[program].phrase.name
-  prove every row in rows { row.program != name }
-  prove (rows + more).filter(row => row.program == name) == more
-  prove every other in programs {
-    other.phrase.name == name
-      or (rows + more).filter(row => row.program == other.phrase.name)
-        == rows.filter(row => row.program == other.phrase.name)
-  }
-}
-
 proof fn rows_are_safe(
   rows: [Row],
   programs: [Program],
   on_air: Map<Int, MinuteSet>,
   changeover: Minutes,
 ) {
-  require are_rows_of(rows, programs, on_air, programs.size), not are_clashing(on_air, changeover)
+  require each_has_rows(rows, programs, on_air), have_own_names(programs)
+  require not are_clashing(on_air, changeover)
   claim are_safe(rows, changeover)
 
   prove every row in rows {
@@ -122,6 +74,6 @@ proof fn rows_are_safe(
       }
     }
   } by {
-    prove rows_airing(rows, programs[program].phrase.name, minute) > 0
+    prove rows_named(rows, programs[program].phrase.name).count(own => own.has(minute)) > 0
   }
 }
