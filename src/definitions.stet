@@ -37,18 +37,12 @@ pub fn Definitions.transmitter(self, name: Str) -> Int? {
 }
 
 pub fn Definitions.add(edit self, edit statement: Statement) {
-  if statement.eat("season") {
-    @add_season(edit statement)
-  } else if statement.eat("zone") {
-    @add_zone(edit statement)
-  } else if statement.eat("dates") {
-    @add_dates(edit statement)
-  } else if statement.eat("transmitter") {
-    @add_transmitter(edit statement)
-  } else {
-    fail statement.expected(
-      "'season', 'zone', 'dates', 'transmitter', 'program' or an indented line"
-    )
+  match statement.need_kind() {
+    :season => @add_season(edit statement)
+    :zone => @add_zone(edit statement)
+    :dates => @add_dates(edit statement)
+    :transmitter => @add_transmitter(edit statement)
+    :program => panic("programs are read after all the definitions")
   }
 }
 

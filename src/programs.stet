@@ -4,7 +4,7 @@ import ./clocks { DoubtKind }
 import ./definitions { Definitions }
 import ./names { appearance }
 import ./phrases { DateLists, Dates, LeadIn, Phrase }
-import ./reports { Report }
+import ./reports { Report, one_of }
 import ./slots { Ending, Slot, StartTime, Treatment }
 import ./statements { Mention, Statement }
 import ./values
@@ -63,10 +63,6 @@ fn next_clause(statement: Statement) -> Clause? {
 }
 
 fn clause_choices() -> Text { one_of(Clause.all.map(clause => "'{clause.words}'")) }
-
-fn one_of(choices: [Text]) -> Text {
-  "{choices[..choices.size - 1].join(", ")} or {choices[choices.size - 1]}"
-}
 
 // Steps over the separator after an item of a list, and says whether another item follows.
 fn has_next_item(edit statement: Statement, definitions: Definitions) -> Bool {

@@ -12,3 +12,8 @@ pub data Errors { reports: List<Report> }
 pub fn fail_if_any(take reports: List<Report>) {
   if not reports.is_empty() { fail Errors { reports } }
 }
+
+// Words some choices as "a, b or c".
+pub fn one_of(choices: [Text]) -> Text {
+  "{choices[..choices.size - 1].join(", ")} or {choices[choices.size - 1]}"
+}

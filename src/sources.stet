@@ -8,7 +8,7 @@ import ./names { appearance }
 import ./phrases { Phrase }
 import ./programs
 import ./reports { Errors, Place, Report, fail_if_any }
-import ./statements { Statement }
+import ./statements { Kind, Statement }
 
 pub data SourceFile { name: Text, text: Text }
 
@@ -57,9 +57,9 @@ pub fn read(files: [SourceFile]) -> Source {
   }
 
   all = split_files(files)
-  definitions = read_definitions(all.filter(statement => not statement.is_next("program")))
+  definitions = read_definitions(all.filter(statement => not statement.is_a(:program)))
   season = definitions.season else fail Errors { reports: [missing_season(files[0])] }
-  found = read_programs(all.filter(statement => statement.is_next("program")), definitions)
+  found = read_programs(all.filter(statement => statement.is_a(:program)), definitions)
   precedence = read_precedence(found)
   Source {
     season,
@@ -141,7 +141,7 @@ fn read_program(
       and not (old names).has(appearance(result.phrase.name))
   }
 
-  statement.need("program")
+  statement.need(Kind.program.name)
   name = statement.name("a name for the program")
   looks = appearance(name)
   if names.get(looks) is some(earlier) {

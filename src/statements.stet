@@ -2,13 +2,16 @@
 import scan
 import unicode
 import ./names
-import ./reports { Place, Report }
+import ./reports { Place, Report, one_of }
 
 // A word in quotes is always a name, and never a keyword or a value.
 data Word { text: Text, line: Int, is_quoted: Bool = false }
 
 pub type Statement { file: Text, words: List<Word>, next: Size = 0 }
   where not words.is_empty() and next <= words.size
+
+// A statement's first word is the name of its kind.
+pub type Kind = season | zone | dates | transmitter | program
 
 // A statement starts at the left margin, and takes in the indented lines that follow it, up to
 // the next statement. That one ends it even if it's commented out.
@@ -72,8 +75,7 @@ fn comments_out_a_statement(line: Str) -> Bool {
   var scanner = scan.new(line)
   if not scanner.eat("#") { return false }
   _ = scanner.eat_chars_while(char => char == '#' or char.is_space())
-  eat_bare_word(edit scanner).lower_ascii() is "season" | "zone" | "dates" | "transmitter"
-    | "program"
+  Kind.from_name(eat_bare_word(edit scanner).lower_ascii()) is not none
 }
 
 fn words_of(line: Str, place: Place) -> List<Word> {
@@ -162,6 +164,9 @@ pub fn Statement.is_next(self, keywords: Str) -> Bool {
   true
 }
 
+// It's only for a statement that hasn't been stepped through.
+pub fn Statement.is_a(self, kind: Kind) -> Bool { @is_next(kind.name) }
+
 pub fn Statement.is_last(self, keyword: Str) -> Bool {
   @next == @words.size - 1 and @is_next(keyword)
 }
@@ -175,6 +180,12 @@ pub fn Statement.eat(edit self, keywords: Str) -> Bool {
 
 pub fn Statement.need(edit self, keywords: Str) {
   if not @eat(keywords) { fail @expected("'{keywords}'") }
+}
+
+// Steps over a statement's first word.
+pub fn Statement.need_kind(edit self) -> Kind {
+  if @eat_parsed(Kind.from_name) is some(kind) { return kind }
+  fail @expected(one_of(Kind.all.map(kind => "'{kind.name}'") + ["an indented line"]))
 }
 
 pub fn Statement.need_end(self) {

@@ -144,8 +144,11 @@ test "a comment with a line to itself needs no space" {
   expect shown("#1\na\n{each("", "  ", "\t", "\u{feff}")}#2, c\n  b") == ["a|b"]
 }
 
+// These are spelled out again, so that the tests don't rest on `Kind`.
 type Keyword = season | zone | dates | transmitter | program
 type Casing = lower | upper | title
+
+expect Keyword.all.map(keyword => keyword.name) == Kind.all.map(kind => kind.name)
 
 // What a scheduler or an editor puts before a line to comment it out.
 table Hashes | text: Str {
