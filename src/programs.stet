@@ -67,13 +67,26 @@ fn clause_choices() -> Text { one_of(Clause.all.map(clause => "'{clause.words}'"
 // Steps over the separator after an item of a list, and says whether another item follows.
 fn has_next_item(edit statement: Statement, definitions: Definitions) -> Bool {
   if not values.eat_separator(edit statement) { return false }
+  clause = next_clause(statement) else return true
+  is_only_a_name(statement, clause, definitions)
+}
 
-  // With no transmitter after it, `via` can only be a name, and so can `with` with no length.
-  next_clause(statement) is none
-    or is_before_separator_or_end(statement, "via")
-    or (definitions.transmitters.is_empty() and is_before_clause(statement, "via"))
-    or is_before_separator_or_end(statement, "with")
-    or is_before_clause(statement, "with")
+// A clause that starts with a single word looks like a name, and a list may have that name. The
+// word is taken for one if what follows couldn't be the rest of the clause.
+fn is_only_a_name(statement: Statement, clause: Clause, definitions: Definitions) -> Bool {
+  if clause.words.has(' ') { return false }
+  if is_before_separator_or_end(statement, clause.words) { return true }
+  is_before_clause(statement, clause.words) and not may_go_on_with_name(clause, definitions)
+}
+
+// Where a name may follow, it may be spelled like the start of another clause, as in `via with` for
+// a transmitter named "with". But if a source has no transmitters, `via` has nothing to name.
+fn may_go_on_with_name(clause: Clause, definitions: Definitions) -> Bool {
+  match clause {
+    :except_on | :only_on | :gives_way_to => true
+    :if_skipped | :if_repeated | :lead_in => false
+    :via => not definitions.transmitters.is_empty()
+  }
 }
 
 fn is_before_separator_or_end(statement: Statement, word: Str) -> Bool {

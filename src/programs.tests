@@ -136,6 +136,14 @@ test "with transmitters, 'via' is still a name where it can't be a clause" {
   expect days_of_may(phrase.except_on) == [1, 3, 9] and phrase.via == Set.of([0, 2])
 }
 
+test "with transmitters, the word after 'via' is a transmitter, even if it could start a clause" {
+  named = "dates via: 2027-05-09\ntransmitter with"
+  phrase = phrase_of("{daily} except on off, via with", named)
+  expect days_of_may(phrase.except_on) == [1, 3] and phrase.via == Set.of([0])
+  expect message_of("{daily} except on off, via only on off", named)
+    == "there's no transmitter named 'only'"
+}
+
 test "a lead-in is from a minute to an hour, and is given once at most" {
   (length, minutes) =
     each(("a minute", 1), ("Three Minutes", 3), ("60 minutes", 60), ("1 hour", 60))
