@@ -2,9 +2,9 @@
 // minute what's on. The model shares no code with it. Minutes count from Monday, March 1, 2027.
 import ./compiler { Schedule }
 import ./drawn { date_of }
+import ./helpers { compile_text, texts_of }
 import ./model { PrintedRow, expect_short_list, read_row, transmitted_minutes, with_lead_in }
 import ./output
-import ./sources { SourceFile }
 
 const days = 3
 
@@ -140,22 +140,18 @@ fn Station.join_warnings(self, transmitter: Int) -> List<Text> {
 
 fn without_padding(line: Str) -> Text { line.words().list().join(" ") }
 
-fn Station.compile(self) -> Schedule {
-  compiler.compile([SourceFile { name: "in", text: @text() }])
-}
-
 fn expect_agreement(station: Station) {
   programs = up_to(station.shows.size)
   errors = programs.flat_map(program => up_to(2).filter_map(each => station.error(program, each)))
   expect errors.is_empty() or not station.is_polite or station != station.without_lead_ins()
 
-  schedule = station.compile() catch found {
-    expect not errors.is_empty() and found.reports.map(report => report.text()) == errors
+  schedule = compile_text(station.text()) catch found {
+    expect not errors.is_empty() and texts_of(found.reports) == errors
     return
   }
 
   expect errors == []
-  expect schedule.warnings.map(report => report.text())
+  expect texts_of(schedule.warnings)
     == programs.flat_map(program => station.warnings(program))
       + up_to(2).flat_map(transmitter => station.join_warnings(transmitter))
 
@@ -197,9 +193,7 @@ fn last_minutes(rows: [PrintedRow]) -> List<Int> {
 
 // A lead-in may put a transmitter on the air before the season, which has a warning of its own.
 fn other_warnings(schedule: Schedule) -> List<Text> {
-  schedule.warnings
-    .map(report => report.text())
-    .filter(text => not text.ends_with("previous season"))
+  texts_of(schedule.warnings).filter(text => not text.ends_with("previous season"))
 }
 
 // This compares the compiler with itself, and so doesn't rest on the model's idea of a lead-in.
@@ -208,11 +202,11 @@ test "a lead-in moves no stop, and changes no other warning and no other program
   lead_in: LeadIn,
 ) {
   plain = Station { ..drawn.without_lead_ins(), is_polite: true }
-  before = plain.compile()
+  before = compile_text(plain.text())
   for early in 0..plain.shows.size {
     var station = copy plain
     station.shows[early].lead_in = lead_in
-    after = station.compile() catch found {
+    after = compile_text(station.text()) catch found {
       expect found.reports.all(report => report.message.contains("'p{early}'"))
       expect found.reports.all(report => report.message.ends_with(advice))
       continue

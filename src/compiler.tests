@@ -1,25 +1,21 @@
-import ./helpers { plain_rows }
+import ./helpers { compile_text, plain_rows, texts_of }
 import ./calendar
 
-const clocks = SourceFile {
-  name: "clocks",
-  text: """
-    zone Berlin: +01:00, +02:00 from 2027-03-28 01:00 UTC, +01:00 from 2027-10-31 01:00 UTC
-    season: 2027-01-01 to 2027-12-31
-    """,
-}
+const clocks = """
+  zone Berlin: +01:00, +02:00 from 2027-03-28 01:00 UTC, +01:00 from 2027-10-31 01:00 UTC
+  season: 2027-01-01 to 2027-12-31
+  """
 
-fn errors_of(text: Str, others: [SourceFile] = [clocks]) -> List<Text> {
-  _ = compile([SourceFile { name: "in", text }] + others) catch errors {
-    return errors.reports.map(report => report.text())
-  }
-
+fn errors_of(text: Str, others: Str? = clocks) -> List<Text> {
+  _ = compile_text(text, others) catch errors { return texts_of(errors.reports) }
   []
 }
 
+fn warnings_of(text: Str) -> List<Text> { texts_of(compile_text(text, clocks).warnings) }
+
 test "rows follow the order of the programs, which may use what a later file defines" {
   text = "program b: daily at 20:00 for an hour in Berlin\nprogram a: daily at 20:00 for an hour in Berlin"
-  rows = plain_rows(compile([SourceFile { name: "in", text }, clocks]))
+  rows = plain_rows(compile_text(text, clocks))
   expect rows.map(row => row.program) == ["b", "b", "b", "a", "a", "a"]
 }
 
@@ -88,7 +84,7 @@ test "a clause that isn't indented is an error, and isn't lost" {
 }
 
 test "a source needs a season" {
-  expect errors_of("", others: [])
+  expect errors_of("", others: none)
     == ["in:1: there's no season; add a line such as 'season: 2027-03-28 to 2027-10-30'"]
 }
 
@@ -98,8 +94,7 @@ test "a broadcast that a clock change stretches or shrinks gets a warning" {
     program fixed: daily at 23:00 for 5 hours in Berlin
     program off: weekdays from 23:00 to 04:00 in Berlin
     """
-  schedule = compile([SourceFile { name: "in", text }, clocks])
-  expect schedule.warnings.map(report => report.text()) == [
+  expect warnings_of(text) == [
     "in:1: 'a' of 2027-03-27 is 60 minutes shorter, because the clocks change during it",
     "in:1: 'a' of 2027-10-30 is 60 minutes longer, because the clocks change during it",
   ]
@@ -111,7 +106,7 @@ test "a single minute gets a warning too, on the only day of a season" {
     zone Here: +00:01, +00:00 from 2027-06-01 12:00 UTC
     program a: daily from 11:00 to 13:00 in Here
     """
-  expect compile([SourceFile { name: "in", text }]).warnings.map(report => report.text())
+  expect texts_of(compile_text(text).warnings)
     == ["in:3: 'a' of 2027-06-01 is 1 minute longer, because the clocks change during it"]
 }
 
@@ -137,10 +132,6 @@ test "a stale zone is reported after bad phrases, and hides times in doubt" {
   ]
   expect errors_of("{text}\nprogram bad: daily")
     == ["in:5: expected 'at' or 'from', but the statement ends"]
-}
-
-fn warnings_of(text: Str) -> List<Text> {
-  compile([SourceFile { name: "in", text }, clocks]).warnings.map(report => report.text())
 }
 
 test "a program with no rows gets one warning, in its turn, whatever the cause" {
@@ -287,11 +278,11 @@ test "the longest changeover reaches from one end of the calendar to the other" 
     program last: daily at 23:59 for a minute in Here, only on 9999-12-31, via A
     program first: daily at 00:00 for a minute in Here, only on 0000-01-01, via A
     """
-  expect errors_of(text, others: []) == [
+  expect errors_of(text, others: none) == [
     "in:5: 'first' clashes with 'last' on 'A', first at 9999-12-31 23:59 UTC and last on 9999-12-31",
   ]
-  schedule = compile([SourceFile { name: "in", text: "{text}, gives way to last" }])
-  expect schedule.warnings.map(report => report.text()) == [
+  schedule = compile_text("{text}, gives way to last")
+  expect texts_of(schedule.warnings) == [
     "in:5: 'first' has no broadcasts this season",
     "in:3: 'A' is on the air until 9999-12-31 24:00 UTC, so check it against the next season",
   ]
@@ -328,7 +319,7 @@ test "a lead-in may start with the calendar, but not before it" {
     {declared}
     program a: daily at 00:05 for an hour in Here {via} with
     """
-  expect errors_of("{text} 5 minutes of lead-in", others: []) == []
-  expect errors_of("{text} 6 minutes of lead-in", others: [])
+  expect errors_of("{text} 5 minutes of lead-in", others: none) == []
+  expect errors_of("{text} 6 minutes of lead-in", others: none)
     == ["in:4: 'a' of 0000-01-01 falls outside the years 0000 to 9999"]
 }

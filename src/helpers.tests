@@ -1,8 +1,20 @@
-// Lets tests write dates and times as people do, and count the rows that some days need.
+// Lets tests compile a text, write dates and times as people do, and count the rows that some days
+// need.
 import ./calendar { DateRange, Day, Minute, TimeOfDay }
 import ./clocks { Zone }
 import ./compiler { Schedule }
+import ./reports { Report }
 import ./rows { Row }
+import ./sources { SourceFile }
+
+// The text is in a file named "in", and any `clocks` are in a second file.
+pub fn compile_text(text: Str, clocks: Str? = none) -> Schedule {
+  var files: List<SourceFile> = [SourceFile { name: "in", text }]
+  if clocks is some(more) { files.push(SourceFile { name: "clocks", text: more }) }
+  compiler.compile(files)
+}
+
+pub fn texts_of(reports: [Report]) -> List<Text> { reports.map(report => report.text()) }
 
 pub fn plain_rows(schedule: Schedule) -> List<Row> {
   :plain(rows) = schedule.listing else panic("a test's source has transmitters")

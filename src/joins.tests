@@ -1,10 +1,9 @@
 // Compiles two seasons in a row, and gives one transmitter the rows of both. Days and minutes count
 // from Monday, March 1, 2027, and the seasons meet at the start of day 2.
-import ./compiler
 import ./drawn { date_of }
+import ./helpers { compile_text }
 import ./model { read_row, transmitted_minutes }
 import ./output
-import ./sources { SourceFile }
 
 // Every broadcast is near the join, by the clocks of a zone that's near universal time.
 type Nudge = Int where -9 <= it <= 9
@@ -25,7 +24,7 @@ fn Show.compile(self, first_day: Int, changeover: Changeover) -> Compiled {
     transmitter t: {changeover} minutes between programs
     program p{first_day}: daily at {start} for {@length} minutes in Here via t {lead_in}
     """
-  schedule = compiler.compile([SourceFile { name: "in", text }])
+  schedule = compile_text(text)
   printed = output.as_table(schedule.listing.only("t") else panic("it's declared"))
   Compiled {
     minutes: transmitted_minutes(printed.lines()[1..].map(read_row)),

@@ -1,8 +1,6 @@
 // A season is only compiled by clock tables that reach as far as it does.
-import ./compiler
-import ./helpers { plain_rows }
+import ./helpers { compile_text, plain_rows }
 import ./rows { Row }
-import ./sources { SourceFile }
 
 type Year = Int where 2026 <= it <= 2028
 
@@ -60,7 +58,7 @@ test "each named zone that isn't known all season gets one error" (
   }
 
   text = "{zones}season: {first} to {last}\n{programs}"
-  _ = compiler.compile([SourceFile { name: "in", text }]) catch errors {
+  _ = compile_text(text) catch errors {
     reported = errors.reports.map(report => copy report.text().cut(',').0)
     expect not reported.is_empty() and reported == expected
     return
@@ -76,7 +74,7 @@ fn rows_by_table_of(first_year: Int, last_year: Int, season: [Date; 2]) -> List<
     text += ", +02:00 from {year}-03-28 01:00 UTC, +01:00 from {year}-10-28 01:00 UTC"
   }
 
-  plain_rows(compiler.compile([SourceFile { name: "in", text }]) catch _ { return none })
+  plain_rows(compile_text(text) catch _ { return none })
 }
 
 test "a table that lacks some years gives the rows of the full table, or none" (

@@ -2,9 +2,7 @@
 // held no longer than they're needed.
 import tasks
 import ./calendar { date_text }
-import ./compiler
-import ./helpers { plain_rows }
-import ./sources { SourceFile }
+import ./helpers { compile_text, plain_rows }
 
 const count = 1000
 
@@ -16,20 +14,23 @@ fn many_programs(rest: Str) -> Text {
 }
 
 // The test fails if compiling takes more memory than is in proportion to the source.
-fn count_rows(programs: Str) -> Int {
-  text = """
+fn count_rows(text: Str) -> Int {
+  tasks.isolated(limits: tasks.Limits { memory: text.size * 100 }, () => {
+    plain_rows(compile_text(text)).size
+  })
+}
+
+fn with_many_dates(programs: Str) -> Text {
+  """
     season: 1970-01-01 to 1970-01-02
     zone Here: +00:00
     dates many: {many_dates().join(", ")}
     {programs}
     """
-  tasks.isolated(limits: tasks.Limits { memory: text.size * 100 }, () => {
-    plain_rows(compiler.compile([SourceFile { name: "in", text }])).size
-  })
 }
 
 test "many programs can share a long list of holidays" {
-  expect count_rows(many_programs("in Here except on many")) == count
+  expect count_rows(with_many_dates(many_programs("in Here except on many"))) == count
 }
 
 test "any long definition can be named by many programs, or many times by one" {
@@ -44,14 +45,11 @@ test "any long definition can be named by many programs, or many times by one" {
     (many_programs(start), count),
     ("program p: daily at noon for an hour {start}{mention.repeat(count)}", 1),
   )
-  expect count_rows("zone Changing: +00:00, {changes.join(", ")}\n{programs}") == program_count
+  text = with_many_dates("zone Changing: +00:00, {changes.join(", ")}\n{programs}")
+  expect count_rows(text) == program_count
 }
 
 test "with no transmitters, the programs' minutes aren't all held at once" {
   text = "season: 2027-01-01 to 2027-12-31\nzone Here: +00:00\n{many_programs("in Here")}"
-  rows = tasks.isolated(limits: tasks.Limits { memory: text.size * 100 }, () => {
-    plain_rows(compiler.compile([SourceFile { name: "in", text }])).size
-  })
-
-  expect rows == count
+  expect count_rows(text) == count
 }

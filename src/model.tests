@@ -1,11 +1,9 @@
 // Compares the whole compiler, from source text to printed rows and reports, with a slow model that
 // watches a clock minute by minute. The model shares no code with it.
 import time
-import ./compiler
 import ./drawn { Choice, Clocks, Days, Listed, Program, Service, Show, Stretch }
-import ./helpers { fewest_rows }
+import ./helpers { compile_text, fewest_rows, texts_of }
 import ./output
-import ./sources { SourceFile }
 
 fn includes(days: Days, weekday: Int) -> Bool {
   match days {
@@ -109,7 +107,7 @@ fn verdict(clocks: Clocks, show: Show, line: Int) -> Verdict {
   for day in 0..drawn.season_days {
     if not is_due(show, day) { continue }
 
-    subject = "programs:{line}: 'p{line}' of {drawn.date_of(day)}"
+    subject = "in:{line}: 'p{line}' of {drawn.date_of(day)}"
     local = day * 1440 + show.start(clocks)
     todays = broadcasts(clocks, show, local) catch refused {
       errors.push("{subject} {refused.why}")
@@ -123,7 +121,7 @@ fn verdict(clocks: Clocks, show: Show, line: Int) -> Verdict {
   }
 
   if minutes.is_empty() {
-    warnings.push("programs:{line}: 'p{line}' has no broadcasts this season")
+    warnings.push("in:{line}: 'p{line}' has no broadcasts this season")
   }
 
   Verdict { minutes: with_lead_in(minutes, show.lead_in else 0), warnings, errors }
@@ -196,11 +194,7 @@ fn expect_agreement(service: Service) {
     verdict(service.clocks_of(program), program.show, at + 1)
   })
 
-  files = [
-    SourceFile { name: "programs", text: service.programs_text() },
-    SourceFile { name: "clocks", text: service.clocks_text() },
-  ]
-  schedule = compiler.compile(files) catch errors {
+  schedule = compile_text(service.programs_text(), service.clocks_text()) catch errors {
     // What follows a semicolon is advice.
     reported = errors.reports.map(report => copy report.text().cut(';').0)
     expect not reported.is_empty() and reported == verdicts.flat_map(each => each.errors)
@@ -208,7 +202,7 @@ fn expect_agreement(service: Service) {
   }
 
   expect verdicts.flat_map(each => each.errors) == []
-  expect schedule.warnings.map(report => report.text()) == verdicts.flat_map(each => each.warnings)
+  expect texts_of(schedule.warnings) == verdicts.flat_map(each => each.warnings)
 
   rows = output.as_table(schedule.listing).lines()[1..].map(read_row)
   own_rows = List.filled_by(verdicts.size, at => rows.filter(row => row.name == "p{at + 1}"))

@@ -1,6 +1,6 @@
 // Whatever a name is for, the compiler goes by how it looks.
 import ./compiler { Schedule }
-import ./sources { SourceFile }
+import ./helpers { compile_text }
 
 table Gap   | text: Str {
   one       | " "
@@ -28,7 +28,7 @@ const hours = "daily at noon for an hour"
 
 fn schedule_of(lines: [Text]) -> Schedule? {
   text = "season: 2027-01-08 to 2027-01-10\nzone Here: +00:00\n{lines.join("\n")}"
-  compiler.compile([SourceFile { name: "in", text }]) catch _ { none }
+  compile_text(text) catch _ { none }
 }
 
 test "a name is taken just if an earlier one looks the same" (first: Spelling, second: Spelling) {
