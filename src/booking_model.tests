@@ -1,10 +1,11 @@
 // Compares the whole compiler, on sources with transmitters, with a slow model that asks of every
 // minute what's on. The model shares no code with it. Minutes count from Monday, March 1, 2027.
 import ./compiler { Schedule }
-import ./drawn { date_of }
+import ./drawn { date_of, time_at }
 import ./helpers { compile_text, texts_of }
-import ./model { PrintedRow, expect_short_list, read_row, transmitted_minutes, with_lead_in }
+import ./model { with_lead_in }
 import ./output
+import ./printed { PrintedRow, expect_short_list, listing_of, read_table, transmitted_minutes }
 
 const days = 3
 
@@ -47,15 +48,11 @@ fn Station.gives_way(self, program: Int, other: Int) -> Bool {
 
 fn up_to(count: Int) -> List<Int> { List.filled_by(count, at => at) }
 
-fn clock(minute: Int) -> Text {
-  "{(minute.floor_mod(1440) / 60).zero_pad(2)}:{minute.floor_mod(60).zero_pad(2)}"
-}
-
 // Program p0 is on line 1, and so on.
 fn Station.text(self) -> Text {
   var text = ""
   for at, show in @shows {
-    text += "program p{at}: daily at {clock(show.start)} for {show.length} minutes in Here, via "
+    text += "program p{at}: daily at {time_at(show.start)} for {show.length} minutes in Here, via "
     text += [1, 0].filter(each => show.uses(each)).map(each => "t{each}").join(", ")
     favored = up_to(@shows.size).filter(other => @gives_way(at, other)).map(other => "p{other}")
     if not favored.is_empty() { text += ", gives way to {favored.join(", ")}" }
@@ -108,7 +105,7 @@ fn Station.error(self, program: Int, transmitter: Int) -> Text? {
     .min_by(((other, minutes)) => (minutes[0], other))
   has_lead_in = [program, other].any(each => @shows[each].lead_in is not none)
   "in:{program + 1}: 'p{program}' clashes with 'p{other}' on 't{transmitter}', "
-    + "first at {date_of(minutes[0].floor_div(1440))} {clock(minutes[0])} UTC "
+    + "first at {date_of(minutes[0].floor_div(1440))} {time_at(minutes[0])} UTC "
     + "and last on {date_of(minutes[minutes.size - 1].floor_div(1440))}"
     + if has_lead_in { advice } else { "" }
 }
@@ -126,12 +123,12 @@ fn Station.join_warnings(self, transmitter: Int) -> List<Text> {
   start = "in:{@shows.size + transmitter + 1}: 't{transmitter}' is on the air"
   var warnings = List<Text>()
   if minutes.min() is some(first) and first < 0 {
-    time = "{date_of(first.floor_div(1440))} {clock(first)}"
+    time = "{date_of(first.floor_div(1440))} {time_at(first)}"
     warnings.push("{start} from {time} UTC, so check it against the previous season")
   }
 
   if minutes.max() is some(last) and last + @changeovers[transmitter] >= days * 1440 {
-    time = "{date_of(last.floor_div(1440))} {clock(last + 1).replace("00:00", "24:00")}"
+    time = "{date_of(last.floor_div(1440))} {time_at(last + 1).replace("00:00", "24:00")}"
     warnings.push("{start} until {time} UTC, so check it against the next season")
   }
 
@@ -157,11 +154,12 @@ fn expect_agreement(station: Station) {
 
   var whole: List<Text> = ["first last days start stop transmitter program"]
   for transmitter in 0..2 {
-    text = output.as_table(schedule.listing.only("t{transmitter}") else panic("it's declared"))
+    listing = listing_of(schedule, "t{transmitter}")
+    text = output.as_table(listing)
     lines = text.lines()
     whole.append(lines[1..].map(line => without_padding(line).replace(" p", " t{transmitter} p")))
 
-    rows = lines[1..].map(read_row)
+    rows = read_table(listing)
     own_rows = programs.map(program => rows.filter(row => row.name == "p{program}"))
     expect rows == own_rows.flat_map(each => each)
     for program, own in own_rows {
@@ -182,8 +180,7 @@ test "each transmitter gets the model's minutes, or else its clashes are reporte
 test "that's so with lead-ins too" (station: Station) { expect_agreement(station) }
 
 fn printed_rows(schedule: Schedule, program: Int, transmitter: Int) -> List<PrintedRow> {
-  text = output.as_table(schedule.listing.only("t{transmitter}") else panic("it's declared"))
-  text.lines()[1..].map(read_row).filter(row => row.name == "p{program}")
+  read_table(listing_of(schedule, "t{transmitter}")).filter(row => row.name == "p{program}")
 }
 
 fn last_minutes(rows: [PrintedRow]) -> List<Int> {

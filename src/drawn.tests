@@ -1,6 +1,7 @@
 // Sources that tests draw at random, and their text. It shares no code with the compiler. Days and
 // minutes count from Monday, March 1, 2027.
 import time
+import ./helpers { digits }
 
 pub const season_days = 21
 
@@ -69,14 +70,16 @@ pub fn Show.start(self, clocks: Clocks) -> Int {
 
 pub fn day_zero() -> time.Date { time.Date { year: 2027, month: 3, day: 1 } }
 pub fn date_of(day: Int) -> time.Date { day_zero().plus_days(day) else panic("it's in 2027") }
-fn digits(minutes: Int) -> Text { "{(minutes / 60).zero_pad(2)}:{(minutes % 60).zero_pad(2)}" }
 
-fn signed(offset: Int) -> Text {
+// The time of day at a minute, which may be on any day.
+pub fn time_at(minute: Int) -> Text { digits(minute.floor_mod(1440)) }
+
+pub fn signed(offset: Int) -> Text {
   (if offset < 0 { "-" } else { "+" }) + digits(offset.abs())
 }
 
 fn change_line(offset: Int, at: Int) -> Text {
-  " {signed(offset)} from {date_of(at.floor_div(1440))} {digits(at.floor_mod(1440))} UTC"
+  " {signed(offset)} from {date_of(at.floor_div(1440))} {time_at(at)} UTC"
 }
 
 fn Style.weekday(self, day: Weekday) -> Text {

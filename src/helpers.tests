@@ -25,6 +25,9 @@ pub fn date(text: Str) -> Day {
   calendar.parse_date(text) else panic("a test has a bad date")
 }
 
+// Writes "19:30". Models use it and `time_of_day`, so neither may call the compiler's code.
+pub fn digits(minutes: Int) -> Text { "{(minutes / 60).zero_pad(2)}:{(minutes % 60).zero_pad(2)}" }
+
 // Reads "19:30".
 pub fn time_of_day(text: Str) -> TimeOfDay {
   hour = text[..2].to_int() else panic("a test has a bad hour")

@@ -1,9 +1,8 @@
 // Compiles two seasons in a row, and gives one transmitter the rows of both. Days and minutes count
 // from Monday, March 1, 2027, and the seasons meet at the start of day 2.
-import ./drawn { date_of }
+import ./drawn { date_of, signed, time_at }
 import ./helpers { compile_text }
-import ./model { read_row, transmitted_minutes }
-import ./output
+import ./printed { listing_of, read_table, transmitted_minutes }
 
 // Every broadcast is near the join, by the clocks of a zone that's near universal time.
 type Nudge = Int where -9 <= it <= 9
@@ -15,19 +14,16 @@ data Show { east: Nudge, start: Nudge, length: Length, lead_in: Length? }
 data Compiled { minutes: List<Int>, warnings: Text }
 
 fn Show.compile(self, first_day: Int, changeover: Changeover) -> Compiled {
-  offset = "{if @east < 0 { "-" } else { "+" }}00:0{@east.abs()}"
-  start = if @start < 0 { "23:{60 + @start}" } else { "00:0{@start}" }
   lead_in = if @lead_in is some(length) { "with {length} minutes of lead-in" } else { "" }
   text = """
     season: {date_of(first_day)} to {date_of(first_day + 1)}
-    zone Here: {offset}
+    zone Here: {signed(@east)}
     transmitter t: {changeover} minutes between programs
-    program p{first_day}: daily at {start} for {@length} minutes in Here via t {lead_in}
+    program p{first_day}: daily at {time_at(@start)} for {@length} minutes in Here via t {lead_in}
     """
   schedule = compile_text(text)
-  printed = output.as_table(schedule.listing.only("t") else panic("it's declared"))
   Compiled {
-    minutes: transmitted_minutes(printed.lines()[1..].map(read_row)),
+    minutes: transmitted_minutes(read_table(listing_of(schedule, "t"))),
     warnings: schedule.warnings.map(report => report.message).join("\n"),
   }
 }

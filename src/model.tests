@@ -1,9 +1,8 @@
 // Compares the whole compiler, from source text to printed rows and reports, with a slow model that
 // watches a clock minute by minute. The model shares no code with it.
-import time
 import ./drawn { Choice, Clocks, Days, Listed, Program, Service, Show, Stretch }
-import ./helpers { compile_text, fewest_rows, texts_of }
-import ./output
+import ./helpers { compile_text, texts_of }
+import ./printed { expect_short_list, read_table, transmitted_minutes }
 
 fn includes(days: Days, weekday: Int) -> Bool {
   match days {
@@ -127,67 +126,6 @@ fn verdict(clocks: Clocks, show: Show, line: Int) -> Verdict {
   Verdict { minutes: with_lead_in(minutes, show.lead_in else 0), warnings, errors }
 }
 
-fn minutes_in(text: Str) -> Int {
-  (some(hour), some(minute)) = (text[..2].to_int(), text[3..].to_int()) else panic("a bad time")
-  hour * 60 + minute
-}
-
-fn day_in(text: Str) -> Int {
-  time.days_between(drawn.day_zero(), time.Date.parse(text) else panic("a bad date"))
-}
-
-pub data PrintedRow { name: Text, first: Int, last: Int, letters: Text, start: Int, stop: Int }
-
-pub fn read_row(line: Str) -> PrintedRow {
-  [first, last, letters, start, stop, name] = line.words().list() else panic("a bad row")
-  expect minutes_in(start) < minutes_in(stop) <= 1440
-  PrintedRow {
-    name,
-    first: day_in(first),
-    last: day_in(last),
-    letters,
-    start: minutes_in(start),
-    stop: minutes_in(stop),
-  }
-}
-
-// Does what a transmitter would. A minute that's in two rows is listed twice.
-pub fn transmitted_minutes(rows: [PrintedRow]) -> List<Int> {
-  var minutes = List<Int>()
-  for row in rows {
-    for day in row.first..=row.last {
-      if row.letters[day.floor_mod(7)] == '.' { continue }
-      for minute in row.start..row.stop { minutes.push(day * 1440 + minute) }
-    }
-  }
-
-  minutes.sorted()
-}
-
-// Cuts the minutes at each gap and each midnight, and lists the days that have each start and stop.
-fn days_by_hours(minutes: [Int]) -> Map<(Int, Int), List<Int>> {
-  var days = Map<(Int, Int), List<Int>>(), start = 0
-  for at, minute in minutes {
-    time = minute.floor_mod(1440)
-    if time == 0 or minutes.get(at - 1) != minute - 1 { start = time }
-    if time == 1439 or minutes.get(at + 1) != minute + 1 {
-      days.get_or_insert((start, time + 1), []).push(minute.floor_div(1440))
-    }
-  }
-
-  days
-}
-
-pub fn expect_short_list(rows: [PrintedRow], minutes: [Int]) {
-  expect rows.map(row => row.first * 1440 + row.start).is_sorted()
-  for hours, days in days_by_hours(minutes) {
-    alike = rows.filter(row => (row.start, row.stop) == hours)
-    expect alike.size == fewest_rows(days)
-    expect alike.all(row => days.has(row.first) and days.has(row.last))
-    expect every at in 1..alike.size { alike[at - 1].last < alike[at].first }
-  }
-}
-
 fn expect_agreement(service: Service) {
   verdicts = List.filled_by(service.programs.size, at => {
     program = service.programs[at]
@@ -204,7 +142,7 @@ fn expect_agreement(service: Service) {
   expect verdicts.flat_map(each => each.errors) == []
   expect texts_of(schedule.warnings) == verdicts.flat_map(each => each.warnings)
 
-  rows = output.as_table(schedule.listing).lines()[1..].map(read_row)
+  rows = read_table(schedule.listing)
   own_rows = List.filled_by(verdicts.size, at => rows.filter(row => row.name == "p{at + 1}"))
   expect rows == own_rows.flat_map(each => each)
   for at, own in own_rows {
