@@ -1,11 +1,7 @@
 #!/bin/sh
 # Runs sources with transmitters: the longest season, and very many programs or transmitters.
 set -eu
-
-expect_lines() {
-  count=$(grep -c "$2" "$3" || true)
-  [ "$count" = "$1" ] || { echo "expected $1 of '$2' in $3, but got $count"; exit 1; }
-}
+. "$(dirname "$0")/helpers.sh"
 
 cat > long <<'END'
 season: 0000-01-01 to 9999-12-31
@@ -20,9 +16,9 @@ first       last        days     start  stop   transmitter  program
 0000-01-01  9999-12-31  MTWTFSS  13:05  24:00  A            Relay
 0000-01-01  9999-12-31  MTWTFSS  12:00  13:00  A            News
 END
-"$PROGRAM" long > out 2> messages
+expect_exit 0 "$PROGRAM" long
 diff expected out
-expect_lines 1 "'A' is on the air until 9999-12-31 24:00 UTC" messages
+expect_lines 1 "'A' is on the air until 9999-12-31 24:00 UTC" err
 
 # The longest lead-in, every day, with just the changeover before it.
 cat > early <<'END'
@@ -37,7 +33,7 @@ first       last        days     start  stop   transmitter  program
 0000-01-01  9999-12-31  MTWTFSS  00:00  10:55  A            Relay
 0000-01-01  9999-12-31  MTWTFSS  11:00  13:00  A            News
 END
-"$PROGRAM" early > out
+expect_exit 0 "$PROGRAM" early
 diff expected out
 
 cat > month <<'END'
@@ -50,11 +46,8 @@ END
 awk 'BEGIN {
   for (n = 0; n < 50000; n++) printf "program p%d: daily at noon for an hour in Here, via A\n", n
 }' > crowd
-code=0
-"$PROGRAM" month crowd > out 2> messages || code=$?
-test "$code" = 1
-test ! -s out
-expect_lines 49999 "with 'p0' on 'A', first at 2027-01-01 12:00 UTC and last on 2027-01-31" messages
+expect_refusal "$PROGRAM" month crowd
+expect_lines 49999 "with 'p0' on 'A', first at 2027-01-01 12:00 UTC and last on 2027-01-31" err
 
 # Each gives way to the next, at the other of two times, and one gives way to them all.
 awk 'BEGIN {
@@ -65,14 +58,12 @@ awk 'BEGIN {
     print ""
   }
 }' > chain
-"$PROGRAM" month chain > out
+expect_exit 0 "$PROGRAM" month chain
 expect_lines 99999 MTWTFSS out
 
 sed '$s/$/, t0, gives way to p0/' chain > circle
-code=0
-"$PROGRAM" month circle > out 2> messages || code=$?
-test "$code" = 1
-expect_lines 50000 'which makes a circle' messages
+expect_refusal "$PROGRAM" month circle
+expect_lines 50000 'which makes a circle' err
 
 # One program is on every transmitter, and gives way to a different one on each.
 awk 'BEGIN {
@@ -82,7 +73,7 @@ awk 'BEGIN {
   for (n = 1; n < 50000; n++) printf ", p%d", n
   print ""
 }' > filler
-"$PROGRAM" month chain filler > out
+expect_exit 0 "$PROGRAM" month chain filler
 expect_lines 100000 Filler out
 
 # Every transmitter reaches into both of the other seasons, and has a direction mark and a comment.
@@ -93,6 +84,6 @@ awk 'BEGIN {
     printf "program p%d: daily at 00:00 for 25 hours in Here, via t%d, with a minute of lead-in\n", n, n
   }
 }' > overrun
-"$PROGRAM" month overrun > out 2> messages
-expect_lines 50000 "'t[0-9]*' is on the air from 2026-12-31 23:59 UTC" messages
-expect_lines 50000 "'t[0-9]*' is on the air until 2027-02-01 01:00 UTC" messages
+expect_exit 0 "$PROGRAM" month overrun
+expect_lines 50000 "'t[0-9]*' is on the air from 2026-12-31 23:59 UTC" err
+expect_lines 50000 "'t[0-9]*' is on the air until 2027-02-01 01:00 UTC" err

@@ -1,22 +1,7 @@
 #!/bin/sh
 # Tests the output and exit codes of the built program, $PROGRAM. It runs in an empty folder.
 set -eu
-
-# Runs a command, saves what it prints in the files out and err, and checks its exit code.
-expect_exit() {
-  expected_code=$1
-  shift
-  code=0
-  "$@" > out 2> err || code=$?
-  if [ "$code" != "$expected_code" ]; then
-    echo "$*: expected exit code $expected_code, but got $code: $(cat err)"
-    exit 1
-  fi
-}
-
-expect_text() {
-  grep -qF -- "$2" "$1" || { echo "expected '$2' in $1, but got: $(cat "$1")"; exit 1; }
-}
+. "$(dirname "$0")/helpers.sh"
 
 cat > in <<'END'
 season: 2027-03-01 to 2027-03-31
@@ -32,13 +17,12 @@ expect_exit 0 "$PROGRAM" in
 diff expected out
 
 echo 'program Early: daily at 02:30 for an hour in Boston' > early
-expect_exit 1 "$PROGRAM" in early
-expect_text err "early:1: 'Early' of 2027-03-14 starts at a local time that's skipped"
-test ! -s out
+expect_refusal "$PROGRAM" in early
+expect_lines 1 "early:1: 'Early' of 2027-03-14 starts at a local time that's skipped" err
 
 echo 'program Special: daily at noon for an hour in Boston, only on 2026-03-01' > special
 expect_exit 0 "$PROGRAM" in special
-expect_text err "warning: special:1: 'Special' has no broadcasts this season"
+expect_lines 1 "warning: special:1: 'Special' has no broadcasts this season" err
 diff expected out
 
 if [ -e /dev/full ]; then
@@ -46,11 +30,11 @@ if [ -e /dev/full ]; then
   diff expected out
 
   expect_exit 3 sh -c '"$PROGRAM" in > /dev/full'
-  expect_text err 'the output is incomplete'
+  expect_lines 1 'the output is incomplete' err
 fi
 
 expect_exit 2 "$PROGRAM" missing
-expect_text err 'no such file or folder'
+expect_lines 1 'no such file or folder' err
 
 expect_exit 0 "$PROGRAM" --help
-expect_text out usage
+expect_lines 1 usage out
