@@ -177,7 +177,11 @@ test "each transmitter gets the model's minutes, or else its clashes are reporte
   expect_agreement(station.without_lead_ins())
 }
 
-test "that's so with lead-ins too" (station: Station) { expect_agreement(station) }
+test "with lead-ins, each transmitter gets the model's minutes, or its clashes are reported" (
+  station: Station,
+) {
+  expect_agreement(station)
+}
 
 fn printed_rows(schedule: Schedule, program: Int, transmitter: Int) -> List<PrintedRow> {
   read_table(listing_of(schedule, "t{transmitter}")).filter(row => row.name == "p{program}")

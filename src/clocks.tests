@@ -10,14 +10,14 @@ fn doubtful(kind: DoubtKind, by_old_clock: Str, by_new_clock: Str) -> Reading {
   })
 }
 
-test "the edges of a skipped hour" {
+test "a skipped hour is in doubt from its first minute to its last, and no further" {
   expect in_berlin("2027-03-28 01:59") == :certain(minute_at("2027-03-28 00:59"))
   expect in_berlin("2027-03-28 02:00") == doubtful(:skipped, "2027-03-28 01:00", "2027-03-28 00:00")
   expect in_berlin("2027-03-28 02:59") == doubtful(:skipped, "2027-03-28 01:59", "2027-03-28 00:59")
   expect in_berlin("2027-03-28 03:00") == :certain(minute_at("2027-03-28 01:00"))
 }
 
-test "the edges of a repeated hour" {
+test "a repeated hour is in doubt from its first minute to its last, and no further" {
   expect in_berlin("2027-10-31 01:59") == :certain(minute_at("2027-10-30 23:59"))
   expect in_berlin("2027-10-31 02:00")
     == doubtful(:repeated, "2027-10-31 00:00", "2027-10-31 01:00")

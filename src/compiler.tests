@@ -100,7 +100,7 @@ test "a broadcast that a clock change stretches or shrinks gets a warning" {
   ]
 }
 
-test "a single minute gets a warning too, on the only day of a season" {
+test "a broadcast that's one minute longer gets a warning, on the only day of a season" {
   text = """
     season: 2027-06-01
     zone Here: +00:01, +00:00 from 2027-06-01 12:00 UTC

@@ -23,7 +23,7 @@ fn Definitions.dates_of(self, name: Str) -> List<Text> {
   found
 }
 
-test "a table of clock changes" {
+test "a zone is read with its clock changes" {
   definitions = define("""
     zone Berlin: +01:00
       +02:00 from 2027-03-28 01:00 UTC
@@ -34,7 +34,7 @@ test "a table of clock changes" {
   expect definitions.zone("St John's") == Frozen.of(Zone("St John's", -210))
 }
 
-test "a season and lists of dates" {
+test "a season and lists of dates are read" {
   definitions = define(
     "season: 2027-03-28 to 2027-10-30\ndates off: 2027-12-24 to 2027-12-26, 2027-05-01\ndates spare:"
   )
@@ -49,7 +49,7 @@ test "nothing is defined twice" {
   expect report_of("dates A:\ndates A:") == "in:2: there are already dates named 'A'"
 }
 
-test "bad dates" {
+test "a bad date or range of dates is refused" {
   expect report_of("season: 2027-02-01 to 2027-01-31")
     == "in:1: this range of dates ends before it starts"
   expect report_of("season: 2027-01-01 2027-01-31")
@@ -58,7 +58,7 @@ test "bad dates" {
     == "in:1: expected a date such as 2027-03-28, but found '2027-02-29'"
 }
 
-test "bad changes" {
+test "a clock change is refused if it lacks 'UTC', is out of order or comes too soon" {
   zone = "zone A: +02:00\n +01:00 from 2027-10-31 01:00 UTC\n"
   expect report_of("{zone} +02:00 from 2028-03-26 02:00")
     == "in:3: expected 'UTC', but the statement ends"
@@ -91,7 +91,7 @@ test "a zone may say that it's known for more dates or for fewer" {
   expect known_dates("{changes}{each("\n ", ", ", " ")}known from {range}") == range
 }
 
-test "bad known dates" {
+test "a zone's known dates have to be one range, after its changes" {
   zone = "zone A: +01:00\n known from 2027-01-01"
   expect report_of("{zone} to 2026-12-31") == "in:2: this range of dates ends before it starts"
   expect report_of(zone) == "in:2: expected 'to', but the statement ends"
@@ -103,7 +103,7 @@ test "bad known dates" {
     == "in:3: expected nothing more after 'known from', but found '+02:00'"
 }
 
-test "transmitters, with and without a changeover" {
+test "a transmitter is read with or without a changeover" {
   definitions = define("""
     transmitter Nauen: 5 minutes between programs
     transmitter "Ascension 2"
@@ -118,7 +118,7 @@ test "transmitters, with and without a changeover" {
   expect definitions.transmitter("Ascension") is none
 }
 
-test "bad transmitters" {
+test "a bad transmitter statement is refused, with what was expected" {
   expect report_of("transmitter")
     == "in:1: expected a name for the transmitter, but the statement ends"
   expect report_of("transmitter A\ntransmitter \"A\"")

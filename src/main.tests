@@ -6,7 +6,7 @@ import ./command/runs {
 
 with scenarios
 
-test "the example" {
+test "the example in README.md prints its rows" {
   expect run_source(example_season) == CommandResult {
     stdout: """
       first       last        days     start  stop   program
@@ -52,7 +52,7 @@ test "files with byte-order marks can be joined by cat" {
     == CommandResult { stdout: heading + "2027-03-29  2027-10-29  MTWTF..  17:00  17:30  News\n" }
 }
 
-test "files that can't be read, and a bad command line" {
+test "a file that can't be read, or a bad command line, exits with 2" {
   with_files(example_season, () => {
     expect run_command("clocks x")
       == CommandResult { exit_code: 2, stderr: "airtime: \"x\": no such file or folder\n" }

@@ -166,7 +166,7 @@ test "several programs get their own rows, or else all their errors" (service: S
   expect_agreement(service)
 }
 
-test "every start, stop and treatment around a change at midnight" {
+test "every start, stop and treatment around a change at midnight agrees with the model" {
   clocks = Clocks { east: 36, shift: each(-4, 4), day: 6, local_time: 0 }
   choice = each(Choice.all)
   for nudge in -6..=6 {

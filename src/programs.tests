@@ -30,7 +30,7 @@ fn days_of_may(dates: DateLists) -> List<Int> {
 
 const daily = "daily at noon for an hour in Here"
 
-test "hours with a length, and with a stop" {
+test "a phrase's hours are read with a length or with a stop" {
   news = phrase_of("weekdays at seven in the evening for 30 minutes in Here")
   expect (news.weekdays.letters(), news.slot.start, news.slot.ending)
     == ("MTWTF..", 1140, :after(30))
@@ -74,7 +74,7 @@ test "a time with am or pm can't be paired with one that might lack it" {
   expect message_of("daily from {clear} in Here") == "accepted"
 }
 
-test "bad clauses" {
+test "a clause that's repeated, unfinished or unknown is refused" {
   expect message_of("{daily} if skipped cancel if skipped cancel")
     == "the phrase already says 'if skipped'"
   expect message_of("{daily} if skipped use both clocks")
@@ -98,7 +98,7 @@ test "a list of transmitters ends at the next clause" {
   expect phrase.only_on is some(dates) and days_of_may(dates) == [3, 4, 5]
 }
 
-test "bad lists of transmitters" {
+test "a missing or bad list of transmitters is refused" {
   expect message_of(daily, three) == "'x' needs 'via' and the transmitters that carry it"
   expect message_of("{daily} via A, a", three) == "there's no transmitter named 'a'"
   expect message_of("{daily} via \"B 2\", A, \"B  2\"", three)

@@ -40,7 +40,7 @@ test "a treatment of skipped times doesn't cover repeated ones" {
   expect slot.times_on(autumn) fails :untreated(:start, :repeated)
 }
 
-test "each treatment" {
+test "each treatment gives its own reading of a time in doubt" {
   expect lasting("02:30", 15, :old_clock).times_on(spring) == ["01:30-01:45"]
   expect lasting("02:30", 15, :new_clock).times_on(spring) == ["00:30-00:45"]
   expect lasting("02:30", 15, :old_clock).times_on(autumn) == ["00:30-00:45"]

@@ -19,7 +19,7 @@ test "an unusual line break does no harm if nothing follows it on its line" {
   expect shown("a # note\r\r\n\u{c}\nb\u{2028} \nc\r") == ["a", "b", "c"]
 }
 
-test "lines that can't be cut into words" {
+test "an open quote, a control character or a first line that's indented is refused" {
   expect shown("a\nb \"c") == ["in:2: a quote isn't closed"]
   expect shown("a\u{1b}[2J") == ["in:1: this line has a control character, U+001B"]
   expect shown(" a")
@@ -127,7 +127,7 @@ test "text after a '#' is only dropped if it's plainly a comment" {
   expect shown("a\n{lead}#{plain}\nd") == shown("a\n{lead}\nd")
 }
 
-test "any other '#' that follows text is an error at its line" (next: Char) {
+test "a '#' after text that isn't plainly a comment is an error at its line" (next: Char) {
   if next is ' ' | '\t' | '#' | '\u{feff}' or LineEnd.all.any(end => end.text == "{next}") {
     return
   }
@@ -227,7 +227,7 @@ test "a file's first statement may be the one that's commented out" {
     == ["in:2: this line is indented, but its statement is commented out"]
 }
 
-test "no other comment ends a statement" {
+test "a comment that isn't a statement's first line doesn't end a statement" {
   expect shown("a\n{each(Aside.all).text}\n  b # program\n  c") == ["a|b|c"]
 }
 
@@ -262,14 +262,14 @@ test "a direction mark changes nothing, wherever it stands" {
   }
 }
 
-test "nor do many of them" (marks: List<Mark>) {
+test "many direction marks in a row change nothing" (marks: List<Mark>) {
   run = marks.map(mark => "{mark.text}").join("")
   for sample in samples {
     expect_same_reading(run + sample.char_list().map(char => "{char}{run}").join(""), sample)
   }
 }
 
-test "any other control character is refused, by the code of the first on its line" {
+test "a control character is refused, by the code of the first on its line" {
   (control, code) = each(
     ("\u{0}", "U+0000"),
     ("\u{1b}", "U+001B"),

@@ -21,7 +21,7 @@ fn read_length(text: Str) -> Text { read(text, (edit words) => "{length(edit wor
 fn read_offset(text: Str) -> Text { read(text, (edit words) => "{offset(edit words)}") }
 fn read_weekdays(text: Str) -> Text { read(text, (edit words) => weekdays(edit words).letters()) }
 
-test "every minute of the day, on both kinds of clock" {
+test "every minute of the day is read, on both kinds of clock" {
   for time in 0..1440 {
     text = calendar.time_text(time)
     expect read_time(text) == text
@@ -30,7 +30,7 @@ test "every minute of the day, on both kinds of clock" {
   }
 }
 
-test "times in words" {
+test "a time may be written in words" {
   expect read_time("seven in the evening") == "19:00"
   expect read_time("07:15 in the evening") == "19:15"
   expect read_time("seven in the morning") == "07:00"
@@ -46,20 +46,20 @@ fn hours_in(part: Str) -> List<Int> {
     .filter_map(number => read_time("{number} in the {part}").strip_suffix(":00")?.to_int())
 }
 
-test "every hour in words, in each part of the day" {
+test "each part of the day accepts just its own hours" {
   expect hours_in("morning") == [1, 2, 3, 4, 5, 6, 7, 8, 9, 10, 11]
   expect hours_in("afternoon") == [13, 14, 15, 16, 17, 18, 12]
   expect hours_in("evening") == [16, 17, 18, 19, 20, 21, 22, 23]
 }
 
-test "times that are wrong or unclear" {
+test "a time that's wrong or unclear is refused" {
   expect read_time(each("7", "7:30", "seven", "24:01", "12:60", "19:00 pm", "0 am", "+1:00"))
     .starts_with("expected a time")
   expect read_time("twelve in the evening") == "that hour isn't in the evening"
   expect read_time("twelve in the morning") == "that hour isn't in the morning"
 }
 
-test "lengths" {
+test "a length is read in hours and minutes, and a bad one is refused" {
   expect read_length("45 minutes") == "45"
   expect read_length("an hour") == "60"
   expect read_length("two hours 1 minute") == "121"
@@ -69,14 +69,14 @@ test "lengths" {
   expect read_length("1 hour 30") == "expected 'minutes', but the statement ends"
 }
 
-test "offsets" {
+test "an offset is read with its sign, and a bad one is refused" {
   expect read_offset("+05:45") == "345"
   expect read_offset("-03:30") == "-210"
   expect read_offset("-00:30") == "-30"
   expect read_offset(each("01:00", "+24:00", "+1")).starts_with("expected an offset")
 }
 
-test "weekdays" {
+test "weekdays are read by name, in ranges and in lists" {
   expect read_weekdays("daily") == "MTWTFSS"
   expect read_weekdays("weekdays") == "MTWTF.."
   expect read_weekdays("Mondays, Wed to Thursday, and weekends") == "M.WT.SS"

@@ -58,7 +58,7 @@ test "a zone that's commented out doesn't give its changes to the one above" {
     == commented_out_at("clocks:3")
 }
 
-test "other comments may stand within a statement" {
+test "a comment that isn't a statement's first line may stand within a statement" {
   season = """
     #Summer
     season: 2027-03-28 to 2027-10-30

@@ -26,7 +26,7 @@ test "a transmitter that's still on the air after the season gets a warning" {
   }
 }
 
-test "so does one whose lead-in starts before the season" {
+test "a transmitter whose lead-in starts before the season gets a warning" {
   season = """
     season: 2027-10-31 to 2027-12-31
     transmitter Nauen
@@ -44,7 +44,7 @@ test "so does one whose lead-in starts before the season" {
   }
 }
 
-test "so does one whose changeover ends after the season" {
+test "a transmitter whose changeover ends after the season gets a warning" {
   season = """
     season: 2027-03-28 to 2027-10-30
     transmitter Nauen: 5 minutes between programs
