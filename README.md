@@ -1,18 +1,23 @@
 # airtime
 
-Compiles recurring programs, written in their listeners' local time, into a short list of dated
-transmitter rows in universal time.
+airtime is a command for the schedulers of a shortwave radio service. They plan programs in their
+listeners' local time, such as "weekdays at seven in the evening, except on holidays". Their
+transmitters only accept rows with a range of dates, weekdays, and a start and a stop in universal
+time (UTC). airtime turns a season of those phrases into a short list of such rows, and allows for
+the days on which the listeners' clocks change.
 
-    stet build -o tmp/airtime
-    tmp/airtime examples/clocks.txt examples/summer.txt
+The last section says which of its rules are proved, and which are only tested.
 
-examples/clocks.txt is a table of clock changes, with entries like this:
+## Compiling a season
+
+You need a table of clock changes, and a season's programs. Both are plain text. The table in
+examples/clocks.txt gives each zone's offset from universal time, and then its changes, like this:
 
     zone Berlin: +01:00
       +02:00 from 2027-03-28 01:00 UTC
       +01:00 from 2027-10-31 01:00 UTC
 
-examples/summer.txt has the season and the phrases:
+The season and its programs are in examples/summer.txt:
 
     season: 2027-03-28 to 2027-10-30
     dates holidays: 2027-05-06, 2027-05-17
@@ -24,7 +29,12 @@ examples/summer.txt has the season and the phrases:
     program "Night Owl": Sundays at 02:30 for 15 minutes in Sydney,
       if repeated use both clocks, if skipped cancel
 
-The command prints:
+From this folder, build the command with the Stet toolchain, and give it both files:
+
+    stet build -o tmp/airtime
+    tmp/airtime examples/clocks.txt examples/summer.txt
+
+It prints these rows:
 
     first       last        days     start  stop   program
     2027-03-29  2027-05-05  MTWTF..  17:00  17:30  Evening News
@@ -37,40 +47,39 @@ The command prints:
     2027-04-03  2027-09-25  .....S.  16:30  16:45  Night Owl
     2027-10-09  2027-10-23  .....S.  15:30  15:45  Night Owl
 
-A row includes its first and last dates, its days run from Monday to Sunday, and it's on the air
-from its start up to its stop. Friday evening in New York has become Saturday, and Daybreak is split
-at midnight.
+A row runs from its first date to its last, and is on the air on both. Its days are marked from
+Monday to Sunday, and on each of them it's on from its start up to its stop. Here Friday evening in
+New York has become Saturday. No row runs past 24:00, so Daybreak is split in two. A broadcast isn't
+cut at the season's edge, so a row's dates can lie outside the season, as Daybreak's first one does.
 
-The exit code is 1 if the source has errors, which are listed by file and line, 2 if the command
-line is wrong, a file can't be read or `--transmitter` names none in the source, and 3 if the rows
-couldn't be written. It's 141, with no message, if they go to a pipe whose reader has gone.
+Errors and warnings go to standard error, each with its file and line. If there's any error, no rows
+are printed. A warning changes neither the rows nor the exit code. For example, a program with no
+rows, whatever the cause, gets a warning that it has no broadcasts this season.
 
-## The source
-
-All the files count as one source, in any order. A statement starts at the left margin, and indented
-lines continue it. Case matters only in names, and a name with a space, a comma, a colon or a `#`
-goes in double quotes.
-
-`#` starts a comment. After other text on its line, it needs a space, a tab, another `#` or the
-line's end straight after it, so `via Nauen #2` is an error. But `Nauen # 2` still starts a comment,
-and the name is then `Nauen`. A byte-order mark inside a comment is an error.
-
-A comment at the left margin ends the statement above if its first word, after any `#`s and spaces,
-is `season`, `zone`, `dates`, `transmitter` or `program`. An indented line after it is an error,
-unless that's a comment too. So to comment out a statement, put a `#` on each of its lines. Other
-comments may stand within a statement.
-
-A source is read as if it had none of the direction marks U+200E, U+200F and U+061C, which often come
-with pasted Arabic, Persian and Hebrew. Outside comments, any other control character is an error that
-gives its code, unless it's a tab or the like between words.
-
-| Statement | |
+| Exit code | What it means |
 |-|-|
-| `season: DATE to DATE` | The dates to compile. There's exactly one, and it may be a single date, as `season: DATE`. |
-| `zone NAME: OFFSET` | Then each change in order, as `OFFSET from DATE HH:MM UTC`. It may end with `known from DATE to DATE`. |
-| `dates NAME: DATE, DATE to DATE, …` | A list for programs to name. |
+| 0 | The rows were printed. |
+| 1 | The source has errors. |
+| 2 | The command line is wrong, a file can't be read, or `--transmitter` names none in the source. |
+| 3 | The rows couldn't be written. |
+| 141 | The rows went to a pipe whose reader has gone. There's no message. |
+
+## Writing a source
+
+All the files that you name count as one source, and its statements may come in any order. A first
+source needs only a season, a zone and a program.
+
+| Statement | What it says |
+|-|-|
+| `season: DATE to DATE` | These are the dates to compile. A source has exactly one season, and it may be a single date, as `season: DATE`. |
+| `zone NAME: OFFSET` | Each change follows in order, as `OFFSET from DATE HH:MM UTC`. It may end with `known from DATE to DATE`. |
+| `dates NAME: DATE, DATE to DATE, …` | Programs can use this list by its name. |
 | `transmitter NAME` | It may go on with `: LENGTH between programs`, its changeover, which is otherwise zero. |
-| `program NAME: DAYS HOURS in ZONE` | Then any of the clauses below, once each. |
+| `program NAME: DAYS HOURS in ZONE` | Any of the clauses below may follow, once each. |
+
+A statement starts at the left margin, and indented lines continue it. Case matters only in names,
+and a name with a space, a comma, a colon or a `#` goes in double quotes. A `#` and a space start a
+comment, which runs to the end of the line.
 
 - DAYS is `daily`, `weekdays`, `weekends`, or a list such as `Mondays, Wed and Fri to Sun`.
 - HOURS is `at TIME for LENGTH`, or `from TIME to TIME`. A stop before its start is on the next day.
@@ -78,20 +87,24 @@ gives its code, unless it's a tab or the like between words.
   `midnight` or `24:00`.
 - LENGTH is like `30 minutes`, `an hour` or `2 hours 15 minutes`.
 
-Days and dates are the listeners', and go by the day on which a broadcast starts.
+Days and dates, including the season's, are the listeners'. They go by the day on which a broadcast
+starts. Broadcasts of one program that touch or overlap become one stretch on the air.
 
-| Clause | |
+| Clause | What it does |
 |-|-|
-| `except on holidays, 2027-06-01` | Leaves out these dates, ranges and lists. |
-| `only on 2027-07-01 to 2027-08-31` | Leaves out all others. |
-| `if skipped TREATMENT` | For a start or a last minute that the clocks jump over. |
-| `if repeated TREATMENT` | For one that they show twice. |
-| `with 3 minutes of lead-in` | Comes on the air that much earlier, from 1 minute to 1 hour. |
-| `via Nauen, Issoudun` | The transmitters that carry it. Once a source declares any, every program needs this. |
-| `gives way to News, Final` | The programs that it makes room for on a transmitter. |
+| `except on holidays, 2027-06-01` | It leaves out these dates, ranges and lists. |
+| `only on 2027-07-01 to 2027-08-31` | It leaves out all other dates. |
+| `if skipped TREATMENT` | It settles a start or a last minute that the clocks jump over. |
+| `if repeated TREATMENT` | It settles a start or a last minute that the clocks show twice. |
+| `with 3 minutes of lead-in` | The program comes on the air that much earlier, from 1 minute to 1 hour. |
+| `via Nauen, Issoudun` | These transmitters carry the program. Once a source declares any, every program needs this. |
+| `gives way to News, Final` | The program makes room for these programs on a transmitter. |
 
-A skipped or repeated time is an error unless the phrase has its treatment. Where the clocks move
-between 02:00 and 03:00, here's what becomes of 02:30:
+## When the clocks change
+
+A clock change skips some local times, or repeats them. If a program starts at such a time, or has
+its last minute before a written stop at one, that's an error unless its phrase gives a treatment.
+Where the clocks move between 02:00 and 03:00, here's what becomes of 02:30:
 
 | Treatment | If it's skipped | If it's repeated |
 |-|-|-|
@@ -104,16 +117,19 @@ If the clocks change in the middle of a broadcast, `for` keeps its length. `from
 times, and you get a warning whenever it's shorter or longer than written, even if a treatment has
 decided its start or its stop. With `use both clocks`, each of the two broadcasts is judged alone.
 
-A program with no rows, whatever the cause, gets a warning that it has no broadcasts this season.
-Warnings go to standard error, and change neither the rows nor the exit code.
-
 ## Transmitters
+
+A source may say which transmitters carry each program, as examples/transmitters.txt does:
 
     season: 2027-03-28 to 2027-10-30
     transmitter Nauen: 5 minutes between programs
     transmitter Issoudun
     program Music: daily from 18:00 to 22:00 in Berlin, via Nauen, Issoudun, gives way to News
     program News: weekdays at 19:00 for 30 minutes in Berlin, via Nauen
+
+Compile it with the same clock table:
+
+    tmp/airtime examples/clocks.txt examples/transmitters.txt
 
 The table then has one more column, and lists the transmitters in the order that they're declared:
 
@@ -124,15 +140,26 @@ The table then has one more column, and lists the transmitters in the order that
     2027-03-29  2027-10-29  MTWTF..  17:00  17:30  Nauen        News
     2027-03-28  2027-10-30  MTWTFSS  16:00  20:00  Issoudun     Music
 
-`--transmitter Nauen` prints only Nauen's rows, without that column. The whole source is still
-checked, with the same errors and warnings. The option can be given only once.
+To print one transmitter's rows without that column, name it:
 
-A transmitter has a clash in any minute when one program is on, and a different one is also on or
-has been off for less than the changeover. That's an error, which any other error hides. A program
-gets one for each transmitter on which it clashes with programs earlier in the source, and it names
-the one that it clashes with soonest, or on a tie the earliest in the source:
+    tmp/airtime --transmitter Issoudun examples/clocks.txt examples/transmitters.txt
 
-    'Mailbag' clashes with 'News' on 'Nauen', first at 2027-03-15 18:00 UTC and last on 2027-03-26
+That prints only Issoudun's row:
+
+    first       last        days     start  stop   program
+    2027-03-28  2027-10-30  MTWTFSS  16:00  20:00  Music
+
+The whole source is still checked, with the same errors and warnings. The option can be given only
+once.
+
+Two programs may be on the air at once, unless they share a transmitter. A transmitter's changeover
+is how long it has to be off the air between two different programs. It has a clash in any minute
+when one program is on, and a different one is also on or has been off for less than the changeover.
+That's an error, which any other error hides. A program gets one for each transmitter on which it
+clashes with programs earlier in the source, and it names the one that it clashes with soonest, or on
+a tie the earliest in the source. Without `gives way to News`, the example would get this message:
+
+    'News' clashes with 'Music' on 'Nauen', first at 2027-03-29 17:00 UTC and last on 2027-10-29
 
 A program that gives way to another loses, on each transmitter that they share, the minutes in which
 the other is really on there, and the changeover before and after. So it may start late, stop early
@@ -145,24 +172,38 @@ broadcast is shorter or longer than written is judged once, before giving way.
 
 ## Lead-ins
 
+A lead-in puts a program on the air a little before its start. examples/lead_in.txt has one:
+
+    season: 2027-03-28 to 2027-10-30
     program News: weekdays at 19:00 for 30 minutes in Berlin, with 3 minutes of lead-in
 
-Each time that News comes on the air, on each of its transmitters, it does so three minutes earlier,
-so in summer its row is 16:57 to 17:30. Those are real minutes, counted back from the start. A clock
-change within them needs no treatment, and they go out even before the season or on a date that the
-phrase leaves out. A canceled broadcast has none, and "shorter" and "longer" are judged without them.
+Compile it in the same way:
+
+    tmp/airtime examples/clocks.txt examples/lead_in.txt
+
+News starts at 17:00 UTC in summer, and its row now starts three minutes earlier:
+
+    first       last        days     start  stop   program
+    2027-03-29  2027-10-29  MTWTF..  16:57  17:30  News
+
+A program gets its lead-in each time that it comes on the air, on each of its transmitters. Those are
+real minutes, counted back from the start. A clock change within them needs no treatment, and they go
+out even before the season or on a date that the phrase leaves out. A canceled broadcast has none,
+and "shorter" and "longer" are judged without them.
 
 A lead-in moves no stop, and changes no other program's rows. So giving way is worked out first, as
 if there were no lead-ins. They're then added, and count as time on the air when clashes are judged.
-A lead-in therefore needs free time on its transmitter, with the changeover before it, and
-`gives way to` doesn't make that room. If the example under Transmitters gave a lead-in to News,
-it would clash with the end of Music. If it gave one to Music, it would clash where Music comes back.
+A lead-in therefore needs free time on its transmitter, with the changeover before it. It's never cut
+short, and `gives way to` doesn't make room for it. If the example under Transmitters gave a lead-in
+to News, it would clash with the end of Music. If it gave one to Music, it would clash where Music
+comes back.
 
 ## Where two seasons meet
 
 Clashes and giving way are judged within one season, and a broadcast isn't cut at a season's edge.
 So two seasons in a row can each compile, and still book a transmitter twice where they meet. One
-season can't know the other, so the rows stay as they are, and the transmitter gets a warning:
+season can't know the other, so the rows stay as they are, and the transmitter gets a warning
+like one of these:
 
     'Nauen' is on the air from 2027-10-30 23:57 UTC, so check it against the previous season
     'Nauen' is on the air until 2027-10-31 02:00 UTC, so check it against the next season
@@ -193,11 +234,34 @@ wider or narrower than the changes:
 Otherwise it's known from 1 January of its first change's year to 31 December of its last change's
 year, by the dates as they're written. A zone with no changes is then known for all dates.
 
-That rule has a limit: the command can't know what a table leaves out. If a change is missing from
-within the known dates, the rows are wrong and there's no message. That's so for a table that has
-the spring's change but not the autumn's, one that skips a year, or a zone with no changes whose
-clocks do change. And since only the season's dates are checked, a broadcast that runs on past the
-last known date is timed as if the table were complete.
+## Mistakes that the command can't catch
+
+The command gives no error or warning for any of these, so check them yourself.
+
+- **A clock table may lack a change within its known dates.** The rows are then wrong. That's so for
+  a table that has the spring's change but not the autumn's, one that skips a year, or a zone with no
+  changes whose clocks do change.
+- **A broadcast may run on past a zone's last known date.** Only the season's dates are checked, so
+  it's timed as if the table were complete.
+- **A list of holidays may be empty or out of date.** If `except on holidays` names last year's
+  dates, the program goes out on all of this year's holidays.
+- **A broadcast may have an unlikely length.** `from 10 pm to 12 pm` runs until noon on the next
+  day, and so lasts 14 hours.
+
+## Comments and invisible characters
+
+After other text on its line, a `#` needs a space, a tab, another `#` or the line's end straight
+after it, so `via Nauen #2` is an error. But `Nauen # 2` still starts a comment, and the name is then
+`Nauen`. A byte-order mark inside a comment is an error.
+
+A comment at the left margin ends the statement above if its first word, after any `#`s and spaces,
+is `season`, `zone`, `dates`, `transmitter` or `program`. An indented line after it is an error,
+unless that's a comment too. So to comment out a statement, put a `#` on each of its lines. Other
+comments may stand within a statement.
+
+A source is read as if it had none of the direction marks U+200E, U+200F and U+061C, which often come
+with pasted Arabic, Persian and Hebrew. Outside comments, any other control character is an error that
+gives its code, unless it's a tab or the like between words.
 
 ## What's proved, and what's tested
 
@@ -209,17 +273,17 @@ gives way to.
 
 ### Proved
 
-When a program goes out, before any giving way or lead-in:
+These rules say when a program goes out, before any giving way or lead-in:
 
 - It's due on just those days of the season that have one of its weekdays, aren't listed after
   `except on`, and are listed after `only on` if it has that clause.
 - A broadcast starts when the listeners' clocks show its time, unless they skip that time.
 - A broadcast whose times aren't skipped or repeated goes out once. It lasts its length, or exactly
   as long as the clocks are between its start and its stop.
-- Each treatment does what the table above says, and moves only a start or a stop that's in doubt.
+- Each treatment does what the table of treatments says, and moves only a start or a stop that's in doubt.
   Only `cancel` drops a broadcast, and only `use both clocks` doubles one.
 
-The rows, read as a transmitter would read them, by universal dates and weekdays:
+These hold of the rows, read as a transmitter would read them, by universal dates and weekdays:
 
 - Each `program` statement that's read becomes one program, and no two have the same name. Every row
   has a program's name.
@@ -237,7 +301,7 @@ The rows, read as a transmitter would read them, by universal dates and weekdays
 - A program's rows with the same hours don't overlap in their dates, and are as few as such rows can
   be. With transmitters, that's so on each one.
 
-Errors and warnings:
+These are about errors and warnings:
 
 - No program gets any rows if a broadcast that's due has a skipped or repeated time with no
   treatment. The times that count are its start, and the last minute before a written stop.
@@ -253,7 +317,7 @@ Errors and warnings:
 - Each amount by which a day's `from … to` broadcast is shorter or longer than written is worked out
   correctly. Turning those amounts into warnings is only tested.
 
-The command:
+These are about the command itself:
 
 - It compiles as many files as were named, unless its command line is refused, it's asked for help or
   a file can't be read.
@@ -264,6 +328,8 @@ The command:
 - Apart from help, it exits with 0 just when the table has been printed.
 
 ### Only tested
+
+Tests check the following, and no proof covers it:
 
 - Reading the files, cutting them into statements, and turning words into times, lengths, weekdays,
   dates, zones, transmitters, lead-ins and treatments. That includes refusing `if skipped use both
@@ -278,14 +344,13 @@ The command:
 - That broadcasts which touch are joined, and that a row's first and last dates are on the air.
 - That a lead-in leaves the other programs' rows written just as they were. Their minutes are proved
   to stay the same.
-- That a source with no transmitters, or no lead-ins, gets the same rows and warnings as before there
-  were any, apart from the rules about comments, direction marks and other seasons. That includes one
-  that has `via` or `with` as a name.
+- That `via` and `with` can also be names.
 - Which errors and other warnings are listed, with their lines, dates, words and order, and that a
   program with rows isn't said to have none. That includes the program and the minutes that a clash
   names, and the warning for a transmitter where nothing is left.
 - That a warning about another season has the right line and time, and is never given without cause.
-- That naming a zone or a list of dates many times doesn't multiply its memory.
+- That naming a zone or a list of dates many times doesn't multiply its memory, and that a source
+  with no transmitters holds only one program's minutes at a time.
 
 The tests draw sources of up to three programs in two zones, and compare the printed rows, the
 warnings and the reports of times in doubt with a minute-by-minute model. The number of rows is

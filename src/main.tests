@@ -6,7 +6,29 @@ import ./command/runs {
 
 with scenarios
 
-test "the example in README.md prints its rows" {
+const readme: Str = embed "../README.md"
+const example_transmitters: Str = embed "../examples/transmitters.txt"
+const example_lead_in: Str = embed "../examples/lead_in.txt"
+
+// Whether README.md has just these lines in an indented block.
+fn is_in_readme(text: Str) -> Bool {
+  lines = text.lines().map(line => if line.is_empty() { "\n" } else { "    {line}\n" })
+  readme.contains("\n\n{lines.join("")}\n")
+}
+
+test "each example in README.md prints the rows that it shows" {
+  (season, options) = each(
+    (example_season, ""),
+    (example_transmitters, ""),
+    (example_transmitters, "--transmitter Issoudun"),
+    (example_lead_in, ""),
+  )
+  ended = run_source(season, options)
+  expect ended.exit_code == 0 and ended.stderr == ""
+  expect is_in_readme(season) and is_in_readme(ended.stdout)
+}
+
+test "the summer example gives each of its four programs its rows" {
   expect run_source(example_season) == CommandResult {
     stdout: """
       first       last        days     start  stop   program
