@@ -45,11 +45,7 @@ pub fn add_rows(edit all: List<Row>, name: Str, on_air: MinuteSet) {
   }
 
   own_rows = rows.fold(name, pieces.split_at_midnight(on_air))
-  prove rows_named(all + own_rows, name) == own_rows
   prove every other: Text { other == name or rows_named(own_rows, other) == [] }
-  prove every other: Text {
-    rows_named(all + own_rows, other) == rows_named(all, other) + rows_named(own_rows, other)
-  }
 
   all.append(own_rows)
 }

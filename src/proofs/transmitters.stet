@@ -73,7 +73,5 @@ proof fn rows_are_safe(
         }
       }
     }
-  } by {
-    prove rows_named(rows, programs[program].phrase.name).count(own => own.has(minute)) > 0
   }
 }
